@@ -1,7 +1,8 @@
 // Short ways to write the values that tests need. Every date is in March 2027.
 
 import time { Date }
-import ./broadcast { ClockTime, LocalTime, Window, hour }
+import ./broadcast { ClockTime, LocalTime, Window, hour, minute }
+import ./campaign { Airing, Order, Release, Station }
 
 pub const six_am = 6 * hour
 
@@ -13,4 +14,36 @@ pub fn at(day: Int, text: Str) -> LocalTime { clock(text).on(march(day)) }
 
 pub fn window(first_day: Int, last_day: Int, from: Str, to: Str) -> Window {
   Window(march(first_day), march(last_day), clock(from), clock(to), six_am)
+}
+
+// The film opens on Friday the 12th. Its teaser is valid through the 9th.
+pub fn release() -> Release {
+  Release {
+    opening: at(12, "19:00"),
+    last_valid_days: Map.of_pairs([
+      ("teaser", march(9).day_number()),
+      ("final", march(12).day_number()),
+    ]),
+  }
+}
+
+// One spot, for $1,000 and 10,000 viewers.
+pub fn order(id: Str, hours: Window) -> Order {
+  Order {
+    id,
+    window: hours,
+    seconds: 30,
+    trailers: ["teaser", "final"],
+    spots: 1,
+    rate: 1000_00,
+    audience: 10_000,
+  }
+}
+
+pub fn airing(day: Int, text: Str) -> Airing {
+  Airing { id: "{day} {text}", at: at(day, text), seconds: 30, trailer: "final", billed: 1000_00 }
+}
+
+pub fn station(orders: [Order], airings: [Airing]) -> Station {
+  Station { name: "KAAA", day_starts: six_am, spacing: 15 * minute, orders, airings }
 }

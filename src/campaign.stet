@@ -1,0 +1,56 @@
+// What the distributor ordered, and what each station says that it aired.
+
+import time { DayNumber }
+import ./broadcast { DayStart, LocalTime, Window }
+
+// The price of one spot. Totals are Ints.
+pub type Cents = Int where 0 <= it < 1 << 32
+
+// The viewers of one spot.
+pub type Audience = Int where 0 <= it < 1 << 32
+
+// Some spots of one kind on one station. The rate and the audience are for each spot.
+pub data Order {
+  id: Text,
+  window: Window,
+  seconds: Int,
+  trailers: List<Text>,  // Any of these versions will do.
+  spots: SpotCount,
+  rate: Cents,
+  audience: OrderedAudience,
+}
+
+pub type SpotCount = Int where 1 <= it <= 1_000_000
+pub type OrderedAudience = Audience where it >= 1
+
+pub data Airing {
+  id: Text,
+  at: LocalTime,
+  seconds: Int,
+  trailer: Text,
+  billed: Cents,
+  replaces: Text? = none,  // A replacement spot names the order that it's offered for.
+  audience: Audience? = none,
+}
+
+pub data Station {
+  name: Text,
+  day_starts: DayStart,
+  spacing: Size,  // The fewest seconds from one airing's start to the next one's.
+  orders: List<Order> = [],
+  airings: List<Airing> = [],
+}
+
+// What holds for every station.
+pub data Release {
+  opening: LocalTime,
+  last_valid_days: Map<Text, DayNumber>,  // By trailer version.
+}
+
+pub fn Airing.is_replacement(self) -> Bool { @replaces is not none }
+
+pub fn Order.fits(self, airing: Airing, day_starts: DayStart) -> Bool {
+  airing.seconds == @seconds
+    and @window.has(airing.at, day_starts)
+    and @trailers.has(airing.trailer)
+}
