@@ -2,6 +2,7 @@
 
 import graph { Network }
 import ./campaign { Cents, SpotCount }
+import ./priority
 
 // Some spots to fill, and the indexes of the airings that would do.
 pub data Demand { spots: SpotCount, rate: Cents, candidates: List<Size> }
@@ -10,6 +11,17 @@ pub data Demand { spots: SpotCount, rate: Cents, candidates: List<Size> }
 // airings as it can without costing an earlier one any. Of the pairings that do that, this is one
 // that pays the most, so no credit is requested just because two airings were paired crosswise.
 pub fn pair(demands: [Demand], billed: [Cents]) -> List<Size?> {
+  claim result.size == billed.size
+  claim priority.is_allowed(demands, result) and priority.is_best(demands, result)
+
+  holders = search(demands, billed)
+  if not priority.check(demands, holders) { panic("the pairing failed its check") }
+  holders
+}
+
+fn search(demands: [Demand], billed: [Cents]) -> List<Size?> {
+  claim result.size == billed.size
+
   // The sets of spots that can be filled together form a matroid, so the set with the least total
   // rank is also the best for each rank in turn.
   by_rank =

@@ -1,0 +1,185 @@
+// Checks that a pairing leaves no demand needlessly unfilled. The search in pairing.stet isn't
+// proved, so each of its answers has to pass this check, which is.
+
+import ./pairing { Demand }
+
+pub spec fn held(holders: [Size?], rank: Int) -> Int {
+  holders.count(holder => holder is some(other) and other == rank)
+}
+
+// Demands hold only their own candidates, and no more than they asked for.
+pub spec fn is_allowed(demands: [Demand], holders: [Size?]) -> Bool {
+  (every airing, holder in holders {
+    if holder is some(rank) {
+      rank < demands.size and any candidate in demands[rank].candidates { candidate == airing }
+    }
+  }) and every rank, demand in demands { held(holders, rank) <= demand.spots }
+}
+
+// The other pairing gives this demand more, and costs no earlier demand anything.
+pub spec fn improves(other: [Size?], holders: [Size?], rank: Int) -> Bool {
+  held(other, rank) > held(holders, rank)
+    and every earlier in 0..rank { held(other, earlier) >= held(holders, earlier) }
+}
+
+pub spec fn is_best(demands: [Demand], holders: [Size?]) -> Bool {
+  every other: List<Size?> {
+    every rank in 0..demands.size {
+      if other.size == holders.size and is_allowed(demands, other) {
+        not improves(other, holders, rank)
+      }
+    }
+  }
+}
+
+pub fn check(demands: [Demand], holders: [Size?]) -> Bool {
+  claim if result { is_allowed(demands, holders) and is_best(demands, holders) }
+
+  if not check_allowed(demands, holders) { return false }
+  wanted_by = trace_wants(demands, holders)
+  if not check_blocked(demands, holders, wanted_by) { return false }
+
+  proof blocked_is_best(demands, holders, wanted_by)
+  true
+}
+
+pub fn count_held(holders: [Size?], rank: Size) -> Size {
+  claim result == held(holders, rank)
+
+  holders.count(holder => holder is some(other) and other == rank)
+}
+
+fn check_allowed(demands: [Demand], holders: [Size?]) -> Bool {
+  claim if result { is_allowed(demands, holders) }
+
+  for airing, holder in holders {
+    rank = holder else continue
+    if rank >= demands.size or not demands[rank].candidates.has(airing) { return false }
+  }
+
+  every rank, demand in demands { count_held(holders, rank) <= demand.spots }
+}
+
+// An unfilled demand wants the holders of its candidates to move over, and they in turn would want
+// the holders of theirs to. For each demand, this finds the first unfilled one that wants it to
+// move, or gives the number of demands if none does.
+fn trace_wants(demands: [Demand], holders: [Size?]) -> List<Size> {
+  var wanted_by: List<Size> = List.filled(demands.size, demands.size)
+  for first, demand in demands {
+    if count_held(holders, first) == demand.spots { continue }
+
+    var waiting: List<Size> = [first]
+    while waiting.pop() is some(rank) {
+      if wanted_by[rank] <= first { continue }
+      wanted_by[rank] = first
+      waiting.extend(demands[rank].candidates.filter_map(airing => holders[airing]))
+    }
+  }
+
+  wanted_by
+}
+
+// Every chain of moves that an unfilled demand wants stays among it and the demands before it, and
+// never reaches a free airing.
+spec fn is_blocked(demands: [Demand], holders: [Size?], wanted_by: [Size]) -> Bool {
+  wanted_by.size == demands.size and every rank, demand in demands {
+    (held(holders, rank) == demand.spots or wanted_by[rank] <= rank)
+      and (wanted_by[rank] == demands.size or every airing in demand.candidates {
+        airing < holders.size
+          and holders[airing] is some(holder)
+          and holder < wanted_by.size
+          and max(holder, wanted_by[holder]) <= wanted_by[rank]
+      })
+  }
+}
+
+fn check_blocked(demands: [Demand], holders: [Size?], wanted_by: [Size]) -> Bool {
+  require wanted_by.size == demands.size
+  claim if result { is_blocked(demands, holders, wanted_by) }
+
+  for rank, demand in demands {
+    first = wanted_by[rank]
+    if first > rank and count_held(holders, rank) != demand.spots { return false }
+    if first == demands.size { continue }
+
+    for airing in demand.candidates {
+      holder = holders[airing] else return false
+      if holder > first or wanted_by[holder] > first { return false }
+    }
+  }
+
+  true
+}
+
+// The rivals of a rank are the demands up to it that it, or an earlier one, wants to move. This
+// counts the airings held by those rivals that come before `end`.
+spec fn held_by_rivals(holders: [Size?], wanted_by: [Size], rank: Int, end: Int) -> Int {
+  holders.count(
+    holder => holder is some(rival)
+      and rival < end
+      and rival < wanted_by.size
+      and wanted_by[rival] <= rank
+  )
+}
+
+proof fn one_more_rival(holders: [Size?], wanted_by: [Size], rank: Int, end: Int) {
+  require 0 <= end < wanted_by.size
+  claim held_by_rivals(holders, wanted_by, rank, end + 1)
+    == held_by_rivals(holders, wanted_by, rank, end)
+      + if wanted_by[end] <= rank { held(holders, end) } else { 0 }
+}
+
+proof fn rivals_lose_nothing(
+  other: [Size?],
+  holders: [Size?],
+  wanted_by: [Size],
+  rank: Int,
+  end: Int,
+) {
+  require 0 <= end <= wanted_by.size
+  require every earlier in 0..end { held(other, earlier) >= held(holders, earlier) }
+  claim held_by_rivals(other, wanted_by, rank, end) >= held_by_rivals(holders, wanted_by, rank, end)
+
+  if end > 0 {
+    rivals_lose_nothing(other, holders, wanted_by, rank, end - 1)
+    one_more_rival(other, wanted_by, rank, end - 1)
+    one_more_rival(holders, wanted_by, rank, end - 1)
+  }
+}
+
+// The rivals already hold every airing that any of them could use, so one of them can only gain
+// what another loses.
+proof fn cannot_improve(
+  demands: [Demand],
+  other: [Size?],
+  holders: [Size?],
+  wanted_by: [Size],
+  rank: Int,
+) {
+  require is_blocked(demands, holders, wanted_by), 0 <= rank < demands.size
+  require other.size == holders.size, is_allowed(demands, other)
+  claim not improves(other, holders, rank)
+
+  if improves(other, holders, rank) {
+    rivals_lose_nothing(other, holders, wanted_by, rank, rank)
+    one_more_rival(other, wanted_by, rank, rank)
+    one_more_rival(holders, wanted_by, rank, rank)
+    prove held_by_rivals(other, wanted_by, rank, rank + 1)
+      <= held_by_rivals(holders, wanted_by, rank, rank + 1)
+  }
+}
+
+proof fn blocked_is_best(demands: [Demand], holders: [Size?], wanted_by: [Size]) {
+  require is_blocked(demands, holders, wanted_by)
+  claim is_best(demands, holders)
+
+  prove every other: List<Size?> {
+    every rank in 0..demands.size {
+      if other.size == holders.size and is_allowed(demands, other) {
+        not improves(other, holders, rank)
+      }
+    }
+  } by {
+    cannot_improve(demands, other, holders, wanted_by, rank)
+  }
+}
