@@ -30,7 +30,7 @@ pub data Airing {
   trailer: Text,
   billed: Cents,
   replaces: Text? = none,  // A replacement spot names the order that it's offered for.
-  audience: Audience? = none,
+  audience: Audience = 0,  // As the station supplied it, if it did.
 }
 
 pub data Station {

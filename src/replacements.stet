@@ -1,0 +1,77 @@
+// Decides how far replacement spots make up for the spots that an order missed.
+
+import ./broadcast { DayStart }
+import ./campaign { Airing, Audience, Cents, Order, Release }
+
+pub type Objection = after_opening | wrong_length | wrong_trailer | no_audience
+
+// Why an airing can't stand in for one of this order's spots. It needn't be in the order's window.
+pub fn find_objection(
+  airing: Airing,
+  order: Order,
+  day_starts: DayStart,
+  release: Release,
+) -> Objection? {
+  claim if result is none {
+    airing.at < release.opening and airing.seconds == order.seconds
+  }
+
+  if airing.at >= release.opening { return :after_opening }
+  if airing.seconds != order.seconds { return :wrong_length }
+
+  // Once all the ordered trailers have expired, only another version can make up for them.
+  day = broadcast.day_of(airing.at, day_starts)
+  could_run_as_ordered = order.trailers.any(trailer => {
+    release.last_valid_days.get(trailer) is some(last_day) and day <= last_day
+  })
+
+  if could_run_as_ordered and not order.trailers.has(airing.trailer) { return :wrong_trailer }
+
+  if airing.audience == 0 { :no_audience } else { none }
+}
+
+// The missed audience that a replacement makes up, and what it's paid.
+pub data Award { audience: Audience, payable: Cents = 0 }
+
+// Awards each offer in turn, until the missed audience is made up. The offers earn the rate in
+// proportion to their audience, but as one pool, since a station often bills the first of two small
+// spots in full and runs the second free.
+pub fn award(order: Order, missed: Size, offers: [Airing]) -> List<Award> {
+  require missed <= order.spots
+  claim result.size == offers.size
+  claim every index, given in result {
+    given.audience <= min(offers[index].audience, order.audience)
+      and given.payable <= min(offers[index].billed, order.rate)
+      and (given.audience > 0 or given.payable == 0)
+  }
+
+  claim result.sum(given => given.audience)
+    == min(missed * order.audience, offers.sum(offer => min(offer.audience, order.audience)))
+
+  // A viewer never costs more than in the order.
+  claim result.sum(given => given.payable) * order.audience
+    <= order.rate * result.sum(given => given.audience)
+
+  shortfall = missed * order.audience
+  var awards = List<Award>(), made_up = 0
+  for offer in offers {
+    audience = min(min(offer.audience, order.audience), shortfall - made_up)
+    awards.push(Award { audience })
+    made_up += audience
+  }
+
+  earned =
+    order.rate.mul_div(made_up, order.audience, :floor) else panic("it's at most the order's price")
+  var pool = earned
+  for index, offer in offers {
+    invariant awards.sum(given => given.audience) == made_up
+    invariant pool >= 0 and awards.sum(given => given.payable) + pool == earned
+
+    if awards[index].audience == 0 { continue }
+    payable = min(min(offer.billed, order.rate), pool)
+    awards[index].payable = payable
+    pool -= payable
+  }
+
+  awards
+}

@@ -1,0 +1,52 @@
+import ./samples { airing, six_am, window }
+
+fn prime() -> Order { samples.order("prime", window(8, 8, "20:00", "23:00")) }
+
+fn offer(audience: Audience, billed: Cents = 1000_00) -> Airing {
+  Airing { ..airing(9, "12:00"), replaces: "prime", audience, billed }
+}
+
+fn objection(offered: Airing, order: Order) -> Objection? {
+  find_objection(offered, order, six_am, samples.release())
+}
+
+fn awards(order: Order, missed: Size, offers: [Airing]) -> List<(Int, Int)> {
+  award(order, missed, offers).map(given => (Int(given.audience), Int(given.payable)))
+}
+
+test "a replacement has to start before the opening" {
+  expect objection(Airing { ..offer(1), at: samples.at(12, "18:59:59") }, prime()) is none
+  expect objection(Airing { ..offer(1), at: samples.at(12, "19:00") }, prime()) == :after_opening
+}
+
+test "a replacement needs the ordered length and an audience" {
+  expect objection(Airing { ..offer(1), seconds: each(15, 60) }, prime()) == :wrong_length
+  expect objection(offer(0), prime()) == :no_audience
+}
+
+test "another trailer will do only once the ordered ones have expired" {
+  teaser = Order { ..prime(), trailers: ["teaser"] }
+  expect objection(Airing { ..offer(1), at: samples.at(10, "05:59") }, teaser) == :wrong_trailer
+  expect objection(Airing { ..offer(1), at: samples.at(10, "06:00") }, teaser) is none
+}
+
+test "a smaller audience earns its share, rounded down" {
+  expect awards(prime(), 1, [offer(6_000)]) == [(6_000, 600_00)]
+  expect awards(Order { ..prime(), audience: 3 }, 1, [offer(2)]) == [(2, 666_66)]
+}
+
+test "two small spots can make up for one, however the price is split" {
+  expect awards(prime(), 1, [offer(6_000), offer(6_000, billed: 0)])
+    == [(6_000, 1000_00), (4_000, 0)]
+  expect awards(prime(), 1, [offer(6_000, 500_00), offer(6_000, 500_00)])
+    == [(6_000, 500_00), (4_000, 500_00)]
+}
+
+test "one large spot can't make up for two" {
+  expect awards(Order { ..prime(), spots: 2 }, 2, [offer(50_000, 2000_00)]) == [(10_000, 1000_00)]
+}
+
+test "nothing is earned once nothing is missing" {
+  expect awards(prime(), 0, [offer(10_000)]) == [(0, 0)]
+  expect awards(prime(), 1, [offer(10_000, 5), offer(10_000)]) == [(10_000, 5), (0, 0)]
+}
