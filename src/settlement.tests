@@ -1,0 +1,57 @@
+import ./samples { airing, window }
+
+fn prime() -> Order { samples.order("prime", window(8, 8, "20:00", "23:00")) }
+
+fn anytime() -> Order { samples.order("anytime", window(8, 11, "06:00", "06:00")) }
+
+fn settled(orders: [Order], airings: [Airing]) -> Statement {
+  settle(samples.station(orders, airings), samples.release())
+}
+
+fn verdicts(orders: [Order], airings: [Airing]) -> List<Verdict> {
+  settled(orders, airings).lines.map(line => line.verdict)
+}
+
+test "the stricter order gets an airing that both fit, even if the other pays more" {
+  dear = Order { ..anytime(), rate: 5000_00 }
+  expect verdicts([dear, prime()], [airing(8, "21:00")]) == [:fills(1)]
+  expect verdicts([prime(), dear], [airing(8, "21:00")]) == [:fills(0)]
+}
+
+test "an order for one trailer is stricter than an order for either" {
+  final_only = Order { ..prime(), id: "final only", trailers: ["final"] }
+  expect verdicts([prime(), final_only], [airing(8, "21:00")]) == [:fills(1)]
+}
+
+test "a stricter order leaves an airing to a flexible one if it has another" {
+  evening = samples.order("evening", window(8, 8, "16:00", "21:00"))
+  expect verdicts([prime(), evening], [airing(8, "20:30"), airing(8, "22:00")])
+    == [:fills(1), :fills(0)]
+}
+
+test "an airing is paid the rate or what was billed, whichever is less" {
+  airings = [
+    Airing { ..airing(8, "20:00"), billed: 1200_01 },
+    Airing { ..airing(8, "21:00"), billed: 900_00 },
+  ]
+  statement = settled([Order { ..prime(), spots: 2 }], airings)
+  expect (statement.payable(), statement.disputed(), statement.audience_owed())
+    == (1900_00, 200_01, 0)
+}
+
+test "airings beyond the orders are disputed" {
+  airings = [airing(8, "12:00"), airing(8, "20:00"), airing(8, "21:00")]
+  expect verdicts([prime()], airings) == [:unordered, :fills(0), :surplus]
+  expect settled([prime()], airings).disputed() == 2000_00
+}
+
+test "an expired trailer earns nothing, though the order lists it" {
+  expect settled([anytime()], [Airing { ..airing(10, "20:00"), trailer: "teaser" }]) == Statement {
+    lines: [Line { verdict: :faulty(:expired), payable: 0, disputed: 1000_00 }],
+    deliveries: [Delivery { aired: 0, owed: 10_000 }],
+  }
+}
+
+test "a station that aired nothing owes the whole audience" {
+  expect settled([prime(), Order { ..anytime(), spots: 3 }], []).audience_owed() == 40_000
+}
