@@ -14,6 +14,9 @@ SPEC.md is a brief, so these are decisions for the owner to confirm.
    full, even if its window runs on past the opening. Only replacements are judged by their audience.
 5. **Is a trailer's last valid date a broadcast day?** Here it is, so a trailer that's valid through
    Thursday still earns at 01:00 on Friday morning.
+6. **May a flexible order take an airing from a stricter one that replacements cover in full?** Here
+   it may, since both then get their whole audience, and the station's replacement says that it
+   missed the stricter spot.
 
 ## Rules that must always hold
 1. An airing fulfills at most one order, and only one that it fits. No order gets more spots than we bought.

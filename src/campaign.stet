@@ -47,8 +47,6 @@ pub data Release {
   last_valid_days: Map<Text, DayNumber>,  // By trailer version.
 }
 
-pub fn Airing.is_replacement(self) -> Bool { @replaces is not none }
-
 pub fn Order.fits(self, airing: Airing, day_starts: DayStart) -> Bool {
   airing.seconds == @seconds
     and @window.has(airing.at, day_starts)

@@ -1,20 +1,25 @@
 // Settles one station's bill: what each airing earns, and what each order is still owed.
 
-import ./campaign { Airing, Cents, Order, Release, Station }
+import ./campaign { Airing, Audience, Cents, Order, Release, SpotCount, Station }
 import ./pairing { Demand }
+import ./replacements { Objection }
 import ./screening { Fault }
 
 // An order is named by its index among the station's orders.
 pub type Verdict =
   | fills(order: Size)
+  | makes_good(order: Size, audience: Audience)
   | faulty(Fault)
-  | unordered  // It fits no order.
-  | surplus    // The orders that it fits are filled.
+  | unordered         // It fits no order.
+  | surplus           // The orders that it fits are filled.
+  | replaces_nothing  // The order that it names isn't one of the station's.
+  | refused(Objection)
+  | not_needed(order: Size)  // It's a sound replacement, but there's nothing left to make up for.
 
 pub data Line { verdict: Verdict, payable: Cents, disputed: Cents }
 
-// How many of an order's spots aired as ordered, and the audience that's left to deliver.
-pub data Delivery { aired: Int, owed: Int }
+// How many of an order's spots aired as ordered. The others' audience is either made up or owed.
+pub data Delivery { aired: Int, made_up: Int, owed: Int }
 
 // There's a line for each of the station's airings, and a delivery for each of its orders.
 pub data Statement { lines: List<Line>, deliveries: List<Delivery> }
@@ -24,10 +29,13 @@ pub fn Statement.disputed(self) -> Int { @lines.sum(line => line.disputed) }
 pub fn Statement.audience_owed(self) -> Int { @deliveries.sum(delivery => delivery.owed) }
 
 pub fn settle(station: Station, release: Release) -> Statement {
-  var lines = List.filled_by(station.airings.size, index => screen(station, index, release))
+  var lines = List.filled_by(station.airings.size, index => {
+    split_bill(station.airings[index], screen(station, index, release))
+  })
+
   fill_orders(station, edit lines)
-  deliveries =
-    List.filled_by(station.orders.size, index => delivery_of(station.orders[index], index, lines))
+  var deliveries = List<Delivery>()
+  for order in 0..station.orders.size { deliveries.push(make_good(station, order, edit lines)) }
   Statement { lines, deliveries }
 }
 
@@ -36,15 +44,23 @@ fn split_bill(airing: Airing, verdict: Verdict, earned: Cents = 0) -> Line {
   Line { verdict, payable, disputed: airing.billed - payable }
 }
 
-// The line that an airing gets unless an order turns out to need it.
-fn screen(station: Station, index: Size, release: Release) -> Line {
+// The verdict that an airing gets unless an order turns out to need it.
+fn screen(station: Station, index: Size, release: Release) -> Verdict {
   airing = station.airings[index]
-  if screening.find_fault(station, index, release) is some(fault) {
-    return split_bill(airing, :faulty(fault))
+  if screening.find_fault(station, index, release) is some(fault) { return :faulty(fault) }
+
+  if airing.replaces is some(id) {
+    order = station.orders.find_where(each => each.id == id) else return :replaces_nothing
+    objection =
+      replacements.find_objection(airing, station.orders[order], station.day_starts, release)
+    return if objection is some(reason) { :refused(reason) } else { :not_needed(order) }
   }
 
-  fits_an_order = station.orders.any(order => order.fits(airing, station.day_starts))
-  split_bill(airing, if fits_an_order { :surplus } else { :unordered })
+  if station.orders.any(order => order.fits(airing, station.day_starts)) {
+    :surplus
+  } else {
+    :unordered
+  }
 }
 
 // A stricter order has less. If all that fits one order fits another too, the first has no more.
@@ -62,7 +78,7 @@ fn candidates_for(order: Order, station: Station, lines: [Line]) -> List<Size> {
 }
 
 fn fill_orders(station: Station, edit lines: List<Line>) {
-  turns = turns_of(station)
+  turns = turns_of(station, lines)
   demands = turns.map(turn => {
     order = station.orders[turn.order]
     Demand {
@@ -80,25 +96,64 @@ fn fill_orders(station: Station, edit lines: List<Line>) {
   }
 }
 
-// Some of an order's spots, waiting to be filled.
-type Turn { order: Size, spots: campaign.SpotCount }
+// Some of an order's spots, and the audience that replacements could make up for each of them.
+type Turn { order: Size, spots: SpotCount, cover: Int }
 
-// The strictest orders come first, and among equals the dearest.
-fn turns_of(station: Station) -> List<Turn> {
+// The strictest orders come first, and among equals those with the least cover, then the dearest.
+// But a spot that replacements cover in full loses nothing by being missed, so it waits until last.
+fn turns_of(station: Station, lines: [Line]) -> List<Turn> {
   var turns = List<Turn>()
-  for index, order in station.orders { turns.push(Turn { order: index, spots: order.spots }) }
+  for index, order in station.orders {
+    offered =
+      offers_for(index, lines).sum(offer => min(station.airings[offer].audience, order.audience))
+    covered = min(offered / order.audience, order.spots)
+    if covered > 0 {
+      turns.push(Turn { order: index, spots: covered, cover: order.audience })
+    }
+
+    // What's left over covers a part of one more spot.
+    others = order.spots - covered
+    if others > 0 {
+      turns.push(Turn { order: index, spots: 1, cover: offered % order.audience })
+    }
+
+    if others > 1 {
+      turns.push(Turn { order: index, spots: others - 1, cover: 0 })
+    }
+  }
 
   turns.sorted_by(turn => {
     order = station.orders[turn.order]
-    (flexibility(order), -order.rate)
+    (turn.cover == order.audience, flexibility(order), turn.cover, -order.rate)
   })
 }
 
-fn count_aired(order_index: Size, lines: [Line]) -> Size {
-  lines.count(line => line.verdict is :fills(filled) and filled == order_index)
+// The indexes of the sound replacements for an order that haven't been used.
+fn offers_for(order_index: Size, lines: [Line]) -> List<Size> {
+  var offers = List<Size>()
+  for index, line in lines {
+    if line.verdict == :not_needed(order_index) { offers.push(index) }
+  }
+
+  offers
 }
 
-fn delivery_of(order: Order, order_index: Size, lines: [Line]) -> Delivery {
-  aired = count_aired(order_index, lines)
-  Delivery { aired, owed: (order.spots - aired) * order.audience }
+fn make_good(station: Station, order_index: Size, edit lines: List<Line>) -> Delivery {
+  order = station.orders[order_index]
+  aired = lines.count(line => line.verdict == :fills(order_index))
+  missed = order.spots - aired
+
+  // Billed offers go first, so that a free one doesn't turn them into disputes.
+  offers = offers_for(order_index, lines)
+    .sorted_by(index => (-station.airings[index].billed, -station.airings[index].audience))
+  awards = replacements.award(order, missed, offers.map(index => station.airings[index]))
+  for position, index in offers {
+    award = awards[position]
+    if award.audience == 0 { continue }
+    lines[index] =
+      split_bill(station.airings[index], :makes_good(order_index, award.audience), award.payable)
+  }
+
+  made_up = awards.sum(award => award.audience)
+  Delivery { aired, made_up, owed: missed * order.audience - made_up }
 }

@@ -48,10 +48,65 @@ test "airings beyond the orders are disputed" {
 test "an expired trailer earns nothing, though the order lists it" {
   expect settled([anytime()], [Airing { ..airing(10, "20:00"), trailer: "teaser" }]) == Statement {
     lines: [Line { verdict: :faulty(:expired), payable: 0, disputed: 1000_00 }],
-    deliveries: [Delivery { aired: 0, owed: 10_000 }],
+    deliveries: [Delivery { aired: 0, made_up: 0, owed: 10_000 }],
   }
 }
 
 test "a station that aired nothing owes the whole audience" {
   expect settled([prime(), Order { ..anytime(), spots: 3 }], []).audience_owed() == 40_000
+}
+
+fn replacement(day: Int, order_id: Str, audience: Audience) -> Airing {
+  Airing { ..airing(day, "20:00"), replaces: order_id, audience }
+}
+
+test "a replacement makes up for a missed spot as far as its audience goes" {
+  expect settled([prime()], [replacement(10, "prime", 7_500)]) == Statement {
+    lines: [Line { verdict: :makes_good(0, 7_500), payable: 750_00, disputed: 250_00 }],
+    deliveries: [Delivery { aired: 0, made_up: 7_500, owed: 2_500 }],
+  }
+}
+
+test "a replacement for a spot that wasn't missed is disputed" {
+  airings = [airing(8, "20:00"), replacement(10, "prime", 10_000)]
+  expect verdicts([prime()], airings) == [:fills(0), :not_needed(0)]
+}
+
+test "a replacement serves only the order that it names" {
+  expect verdicts([anytime(), prime()], [replacement(10, "prime", 10_000)])
+    == [:makes_good(1, 10_000)]
+  expect verdicts([anytime()], [replacement(10, "prime", 10_000)]) == [:replaces_nothing]
+}
+
+test "a replacement has to be in date, well spaced and before the opening" {
+  airings = [
+    Airing { ..replacement(10, "prime", 10_000), trailer: "teaser" },
+    airing(11, "19:50"),
+    replacement(11, "prime", 10_000),
+    replacement(12, "prime", 10_000),
+  ]
+  expect verdicts([prime()], airings)
+    == [:faulty(:expired), :unordered, :faulty(:too_close), :refused(:after_opening)]
+}
+
+test "a stricter order gives way only if replacements cover it in full" {
+  orders = [prime(), anytime()]
+  expect verdicts(orders, [airing(8, "20:00"), replacement(10, "prime", 10_000)])
+    == [:fills(1), :makes_good(0, 10_000)]
+  expect verdicts(orders, [airing(8, "20:00"), replacement(10, "prime", 9_999)])
+    == [:fills(0), :not_needed(0)]
+}
+
+test "of two equal orders, the one with a replacement is the one that was missed" {
+  orders = [prime(), Order { ..prime(), id: "twin" }]
+  expect verdicts(orders, [airing(8, "20:00"), replacement(10, "prime", 5_000)])
+    == [:fills(1), :makes_good(0, 5_000)]
+}
+
+test "a free replacement doesn't push out the one that was billed" {
+  airings = [
+    Airing { ..replacement(9, "prime", 10_000), billed: 0 },
+    replacement(10, "prime", 10_000),
+  ]
+  expect verdicts([prime()], airings) == [:not_needed(0), :makes_good(0, 10_000)]
 }
