@@ -41,6 +41,8 @@ pub data Station {
   airings: List<Airing> = [],
 }
 
+pub fn Station.billed(self) -> Int { @airings.sum(airing => airing.billed) }
+
 // What holds for every station.
 pub data Release {
   opening: LocalTime,

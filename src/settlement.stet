@@ -1,6 +1,7 @@
 // Settles one station's bill: what each airing earns, and what each order is still owed.
 
 import ./campaign { Airing, Audience, Cents, Order, Release, SpotCount, Station }
+import ./guarantees { are_justified, earns_something, is_as_ordered }
 import ./pairing { Demand }
 import ./replacements { Objection }
 import ./screening { Fault }
@@ -29,6 +30,28 @@ pub fn Statement.disputed(self) -> Int { @lines.sum(line => line.disputed) }
 pub fn Statement.audience_owed(self) -> Int { @deliveries.sum(delivery => delivery.owed) }
 
 pub fn settle(station: Station, release: Release) -> Statement {
+  require every index in 1..station.airings.size {
+    station.airings[index - 1].at <= station.airings[index].at
+  }
+
+  claim are_justified(result.lines, station, release)
+  claim result.payable() + result.disputed() == station.billed()
+
+  // An expired trailer earns nothing.
+  claim every index, airing in station.airings {
+    screening.is_in_date(airing, station.day_starts, release)
+      or not earns_something(result.lines[index])
+  }
+
+  // Two airings that are too close never both earn.
+  claim every later in 0..station.airings.size {
+    every earlier in 0..later {
+      if earns_something(result.lines[earlier]) and earns_something(result.lines[later]) {
+        station.airings[later].at - station.airings[earlier].at >= station.spacing
+      }
+    }
+  }
+
   var lines = List.filled_by(station.airings.size, index => {
     split_bill(station.airings[index], screen(station, index, release))
   })
@@ -36,6 +59,8 @@ pub fn settle(station: Station, release: Release) -> Statement {
   fill_orders(station, edit lines)
   var deliveries = List<Delivery>()
   for order in 0..station.orders.size { deliveries.push(make_good(station, order, edit lines)) }
+
+  proof guarantees.totals_add_up(lines, station.airings)
   Statement { lines, deliveries }
 }
 
@@ -67,6 +92,13 @@ fn screen(station: Station, index: Size, release: Release) -> Verdict {
 fn flexibility(order: Order) -> (Int, Int) { (order.window.airtime(), order.trailers.size) }
 
 fn candidates_for(order: Order, station: Station, lines: [Line]) -> List<Size> {
+  claim every index in result {
+    index < lines.size
+      and index < station.airings.size
+      and lines[index].verdict is :surplus
+      and is_as_ordered(station.airings[index], order, station.day_starts)
+  }
+
   var candidates = List<Size>()
   for index, airing in station.airings {
     if lines[index].verdict is :surplus and order.fits(airing, station.day_starts) {
@@ -78,6 +110,10 @@ fn candidates_for(order: Order, station: Station, lines: [Line]) -> List<Size> {
 }
 
 fn fill_orders(station: Station, edit lines: List<Line>) {
+  claim every release: Release {
+    if are_justified(old lines, station, release) { are_justified(lines, station, release) }
+  }
+
   turns = turns_of(station, lines)
   demands = turns.map(turn => {
     order = station.orders[turn.order]
@@ -130,6 +166,10 @@ fn turns_of(station: Station, lines: [Line]) -> List<Turn> {
 
 // The indexes of the sound replacements for an order that haven't been used.
 fn offers_for(order_index: Size, lines: [Line]) -> List<Size> {
+  claim every index in result {
+    index < lines.size and lines[index].verdict == :not_needed(order_index)
+  }
+
   var offers = List<Size>()
   for index, line in lines {
     if line.verdict == :not_needed(order_index) { offers.push(index) }
@@ -139,6 +179,10 @@ fn offers_for(order_index: Size, lines: [Line]) -> List<Size> {
 }
 
 fn make_good(station: Station, order_index: Size, edit lines: List<Line>) -> Delivery {
+  claim every release: Release {
+    if are_justified(old lines, station, release) { are_justified(lines, station, release) }
+  }
+
   order = station.orders[order_index]
   aired = lines.count(line => line.verdict == :fills(order_index))
   missed = order.spots - aired

@@ -1,0 +1,64 @@
+// The terms in which settlement.stet claims that a statement is right.
+
+import ./broadcast { DayStart, Window, whole_day }
+import ./campaign { Airing, Order, Release, Station }
+import ./screening { is_in_date, is_in_time_order, is_spaced }
+import ./settlement { Line }
+
+// The time is between the window's opening and its close on one of its days.
+spec fn is_within(at: Int, window: Window, day_starts: DayStart) -> Bool {
+  day = (at - day_starts).floor_div(whole_day)
+  window.first_day <= day <= window.last_day
+    and day * whole_day + day_starts + window.from <= at < day * whole_day + day_starts + window.to
+}
+
+pub spec fn is_as_ordered(airing: Airing, order: Order, day_starts: DayStart) -> Bool {
+  is_within(airing.at, order.window, day_starts)
+    and airing.seconds == order.seconds
+    and order.trailers.has(airing.trailer)
+}
+
+spec fn can_replace(airing: Airing, order: Order, release: Release) -> Bool {
+  airing.replaces == order.id and airing.at < release.opening and airing.seconds == order.seconds
+}
+
+// What has to be true of an airing for it to have this line.
+pub spec fn is_justified(line: Line, index: Int, station: Station, release: Release) -> Bool {
+  airing = station.airings.get(index) else return false
+  is_clear = is_in_date(airing, station.day_starts, release)
+    and (not is_in_time_order(station.airings) or is_spaced(station, index))
+
+  line.payable + line.disputed == airing.billed and match line.verdict {
+    :fills(filled) => is_clear
+      and station.orders.get(filled) is some(order)
+      and is_as_ordered(airing, order, station.day_starts)
+      and line.payable == min(airing.billed, order.rate)
+    :makes_good(missed, audience) => is_clear
+      and station.orders.get(missed) is some(order)
+      and can_replace(airing, order, release)
+      and line.payable <= order.rate
+      and audience <= min(airing.audience, order.audience)
+    :not_needed(named) => is_clear
+      and station.orders.get(named) is some(order)
+      and can_replace(airing, order, release)
+      and line.payable == 0
+    :surplus => is_clear and line.payable == 0
+    :faulty(_) | :unordered | :replaces_nothing | :refused(_) => line.payable == 0
+  }
+}
+
+pub spec fn are_justified(lines: [Line], station: Station, release: Release) -> Bool {
+  lines.size == station.airings.size
+    and every index, line in lines { is_justified(line, index, station, release) }
+}
+
+pub spec fn earns_something(line: Line) -> Bool {
+  line.payable > 0 or line.verdict is :fills(_) | :makes_good(_, _)
+}
+
+pub proof fn totals_add_up(lines: [Line], airings: [Airing]) {
+  require lines.size == airings.size
+  require every index, line in lines { line.payable + line.disputed == airings[index].billed }
+  claim lines.sum(line => line.payable) + lines.sum(line => line.disputed)
+    == airings.sum(airing => airing.billed)
+}
