@@ -1,0 +1,176 @@
+// Settles small, crowded stations, and compares each statement with a model that tries every
+// pairing. The model works on the drawn numbers, and shares no code with the program.
+
+import ./samples
+import ./settlement { Statement }
+
+// The teaser expires after the first of these broadcast days, and the film opens during the last.
+table Day | date: Int {
+  tuesday | 9
+  friday  | 12
+}
+
+table Slot  | hour: Int {
+  afternoon | 15
+  evening   | 20
+  late      | 23
+  overnight | 25
+}
+
+type Trailer = teaser | final
+type Few = Int where 1 <= it <= 3
+type OrderIndex = Int where 0 <= it < 3
+
+data DrawnOrder {
+  days: (Day, Day),
+  slots: (Slot, Slot),
+  only: Trailer?,
+  spots: Few,
+  rate: Few,
+  audience: Few,
+}
+
+data DrawnAiring {
+  day: Day,
+  slot: Slot,
+  ten_minutes: Few,
+  trailer: Trailer,
+  billed: Few,
+  replaces: OrderIndex?,
+  audience: Few,
+}
+
+fn DrawnOrder.first_day(self) -> Int { min(@days.0.date, @days.1.date) }
+fn DrawnOrder.last_day(self) -> Int { max(@days.0.date, @days.1.date) }
+fn DrawnOrder.from(self) -> Int { min(@slots.0.hour, @slots.1.hour) }
+fn DrawnOrder.to(self) -> Int { max(@slots.0.hour, @slots.1.hour) + 1 }
+
+fn DrawnOrder.choice(self) -> (Int, Bool) {
+  ((@last_day() - @first_day() + 1) * (@to() - @from()), @only is none)
+}
+
+fn DrawnAiring.minute(self) -> Int { (@day.date * 24 + @slot.hour) * 60 + @ten_minutes * 10 }
+
+fn settle_drawn(orders: [DrawnOrder], airings: [DrawnAiring]) -> Statement {
+  ordered = List.filled_by(orders.size, index => {
+    drawn = orders[index]
+    Order {
+      id: "{index}",
+      window: samples.window(
+        drawn.first_day(),
+        drawn.last_day(),
+        "{drawn.from() % 24}:00",
+        "{drawn.to() % 24}:00",
+      ),
+      seconds: 30,
+      trailers: if drawn.only is some(trailer) { [trailer.name] } else { ["teaser", "final"] },
+      spots: drawn.spots,
+      rate: drawn.rate * 100,
+      audience: drawn.audience,
+    }
+  })
+
+  logged = airings.map(drawn => Airing {
+    ..samples.airing(drawn.day.date, "{drawn.slot.hour}:{drawn.ten_minutes}0"),
+    trailer: drawn.trailer.name,
+    billed: drawn.billed * 100,
+    replaces: drawn.replaces.map(index => "{index}"),
+    audience: drawn.audience,
+  })
+
+  settlement.settle(samples.station(ordered, logged), samples.release())
+}
+
+fn may_earn(airings: [DrawnAiring], index: Size) -> Bool {
+  airing = airings[index]
+  not (airing.trailer is :teaser and airing.day is :friday)
+    and airings[..index].all(earlier => airing.minute() - earlier.minute() >= 15)
+}
+
+fn may_fill(order: DrawnOrder, airings: [DrawnAiring], index: Size) -> Bool {
+  airing = airings[index]
+  may_earn(airings, index)
+    and airing.replaces is none
+    and order.first_day() <= airing.day.date <= order.last_day()
+    and order.from() <= airing.slot.hour < order.to()
+    and (order.only is none or order.only == airing.trailer)
+}
+
+// What an order is owed if this many of its spots air as ordered.
+fn owed(orders: [DrawnOrder], which: Size, airings: [DrawnAiring], aired: Int) -> Int {
+  var left = (orders[which].spots - aired) * orders[which].audience
+  for index, airing in airings {
+    is_in_time = airing.day is :tuesday or airing.slot is :afternoon
+    only = orders[which].only
+    is_accepted =
+      only is none or only == airing.trailer or (only == :teaser and airing.day is :friday)
+    if airing.replaces == which and is_in_time and is_accepted and may_earn(airings, index) {
+      left -= min(airing.audience, orders[which].audience)
+    }
+  }
+
+  max(left, 0)
+}
+
+// How many spots each order gets, for every way to pair the airings.
+fn possible_counts(orders: [DrawnOrder], airings: [DrawnAiring]) -> Set<List<Int>> {
+  var found = Set<List<Int>>()
+  found.add(List.filled(orders.size, 0))
+  for index in 0..airings.size {
+    for counts in found.keys() {
+      for which, order in orders {
+        if counts[which] == order.spots or not may_fill(order, airings, index) { continue }
+        var more = copy counts
+        more[which] += 1
+        found.add(more)
+      }
+    }
+  }
+
+  found
+}
+
+test "an order is owed audience only for the sake of one that's at least as strict" (
+  orders: [DrawnOrder; 3],
+  drawn: [DrawnAiring; 8],
+) {
+  airings = drawn.sorted_by(airing => airing.minute())
+  deliveries = settle_drawn(orders, airings).deliveries
+  for counts in possible_counts(orders, airings) {
+    change = List.filled_by(
+      3,
+      which => owed(orders, which, airings, counts[which]) - deliveries[which].owed,
+    )
+    for gainer in 0..3 {
+      expect change[gainer] >= 0
+        or [0, 1, 2].any(
+          loser => change[loser] > 0 and orders[loser].choice() <= orders[gainer].choice()
+        )
+    }
+  }
+}
+
+test "each order's spots, audience and payments agree with the model" (
+  orders: [DrawnOrder; 3],
+  drawn: [DrawnAiring; 8],
+) {
+  airings = drawn.sorted_by(airing => airing.minute())
+  statement = settle_drawn(orders, airings)
+  for which, order in orders {
+    var aired = 0, made_up = 0, paid_for_replacements = 0
+    for index, line in statement.lines {
+      if line.verdict == :fills(which) {
+        expect may_fill(order, airings, index)
+        aired += 1
+      } else if line.verdict is :makes_good(named, audience) and named == which {
+        made_up += audience
+        paid_for_replacements += line.payable
+      }
+    }
+
+    expected = settlement.Delivery { aired, made_up, owed: owed(orders, which, airings, aired) }
+    expect statement.deliveries[which] == expected
+    expect aired * order.audience + made_up + expected.owed == order.spots * order.audience
+    expect paid_for_replacements * order.audience <= order.rate * 100 * made_up
+  }
+}
