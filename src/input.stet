@@ -1,0 +1,182 @@
+// Reads a campaign's CSV files. A mistake in one stops the run, since it could change a bill.
+
+import csv
+import time { Date }
+import ./broadcast { ClockTime, DayStart, LocalTime, Window }
+import ./campaign { Airing, Audience, Order, OrderedAudience, Release, SpotCount, Station }
+
+pub data InputError { message: Text }
+
+// Add the stations and trailers first, then the orders, and then the logs.
+pub type Campaign {
+  pub readonly release: Release,
+  stations: Map<Text, Station> = Map(),
+  order_ids: Set<(Text, Text)> = Set(),  // These hold a station's name and an id.
+  airing_ids: Set<(Text, Text)> = Set(),
+}
+
+pub fn Campaign.new(opening: LocalTime) -> Campaign {
+  Campaign { release: Release { opening, last_valid_days: Map() } }
+}
+
+// Everything is sorted, so that the order of rows and files can't change a result.
+pub fn Campaign.sorted_stations(self) -> List<Station> {
+  var stations = @stations.values().sorted_by(station => station.name)
+  for edit station in stations {
+    station.orders.sort_by(order => order.id)
+    station.airings.sort_by(airing => (airing.at, airing.id))
+  }
+
+  stations
+}
+
+type Name = Text where not it.is_empty(), "can't be blank"
+type Price = Decimal(2) where 0 <= it <= 42_949_672.95  // The range of Cents.
+type Seconds = Int where it >= 1
+
+data StationRow { station: Name, day_starts: ClockTime, spacing_minutes: u32 }
+StationRow is csv.Csv
+
+pub fn Campaign.add_stations(edit self, text: Str) {
+  each_row<StationRow>(text, row => {
+    if @stations.has(row.station) { fail mistake("station {row.station} is listed twice") }
+    day_starts =
+      DayStart.of(row.day_starts.seconds) else fail mistake("day_starts must be before 24:00")
+    spacing = Int(row.spacing_minutes) * broadcast.minute
+    @stations[row.station] = Station { name: row.station, day_starts, spacing }
+  })
+}
+
+data TrailerRow { trailer: Name, last_valid_day: Date }
+TrailerRow is csv.Csv
+
+pub fn Campaign.add_trailers(edit self, text: Str) {
+  each_row<TrailerRow>(text, row => {
+    if @release.last_valid_days.has(row.trailer) {
+      fail mistake("trailer {row.trailer} is listed twice")
+    }
+
+    @release.last_valid_days[row.trailer] = row.last_valid_day.day_number()
+  })
+}
+
+data OrderRow {
+  station: Name,
+  order: Name,
+  first_day: Date,
+  last_day: Date,
+  from: ClockTime,
+  to: ClockTime,
+  seconds: Seconds,
+  trailers: Text,
+  spots: SpotCount,
+  rate: Price,
+  audience: OrderedAudience,
+}
+
+OrderRow is csv.Csv
+
+pub fn Campaign.add_orders(edit self, text: Str) {
+  each_row<OrderRow>(text, row => @add_order(row))
+}
+
+fn Campaign.add_order(edit self, row: OrderRow) {
+  if not @order_ids.add((row.station, row.order)) {
+    fail mistake("{row.station} already has an order {row.order}")
+  }
+
+  trailers = read_trailers(row.trailers, @release)
+  edit station = @stations.get(row.station) else fail unknown_station(row.station)
+  window = Window(row.first_day, row.last_day, row.from, row.to, station.day_starts) catch e {
+    fail mistake(e.message)
+  }
+
+  if window.first_opens(station.day_starts) >= @release.opening {
+    fail mistake("order {row.order} doesn't begin before the opening")
+  }
+
+  station.orders.push(Order {
+    id: row.order,
+    window,
+    seconds: row.seconds,
+    trailers,
+    spots: row.spots,
+    rate: row.rate.units,
+    audience: row.audience,
+  })
+}
+
+// Reads a cell such as "teaser|final". A blank one stands for every trailer.
+fn read_trailers(cell: Str, release: Release) -> List<Text> {
+  if cell.is_empty() { return release.last_valid_days.keys() }
+
+  var trailers = List<Text>()
+  for part in cell.split('|') {
+    name = part.trim()
+    if not release.last_valid_days.has(name) {
+      fail mistake("trailer \"{name}\" isn't in trailers.csv")
+    }
+
+    trailers.push_unique(name)
+  }
+
+  trailers
+}
+
+data LogRow {
+  station: Name,
+  airing: Name,
+  date: Date,
+  time: ClockTime,
+  seconds: Seconds,
+  trailer: Text,
+  billed: Price,
+  replaces: Text?,
+  audience: Audience?,
+}
+
+LogRow is csv.Csv
+
+pub fn Campaign.add_log(edit self, text: Str) { each_row<LogRow>(text, row => @add_airing(row)) }
+
+fn Campaign.add_airing(edit self, row: LogRow) {
+  if not @airing_ids.add((row.station, row.airing)) {
+    fail mistake("{row.station} already has an airing {row.airing}")
+  }
+
+  edit station = @stations.get(row.station) else fail unknown_station(row.station)
+  station.airings.push(Airing {
+    id: row.airing,
+    at: row.time.on(row.date),
+    seconds: row.seconds,
+    trailer: row.trailer,
+    billed: row.billed.units,
+    replaces: row.replaces,
+    audience: row.audience else 0,
+  })
+}
+
+fn mistake(message: Str) -> InputError { InputError { message } }
+
+fn unknown_station(name: Str) -> InputError { mistake("station \"{name}\" isn't in stations.csv") }
+
+fn malformed(e: csv.ParseError) -> InputError { mistake("line {e.line}: {e.kind.message()}") }
+
+fn each_row<Row: csv.Csv + Owned>(text: Str, handle: fn(Row) fails InputError) {
+  var reader = csv.named_reader(text, ',') catch e { fail malformed(e) }
+  reader.rename_columns(name => name.trim().lower_ascii()) catch e { fail malformed(e) }
+
+  // Without this, an empty file would pass for a log in which nothing aired.
+  for name in csv.column_names<Row>() {
+    if not reader.names.has(name) { fail mistake("there's no column named {name}") }
+  }
+
+  while (reader.next() catch e { fail malformed(e) }) {
+    if reader.row.all(cell => cell.is_blank()) { continue }
+    row = reader.decode<Row>(csv.RecordOptions { trim_cells: true }) catch e {
+      fail mistake("line {e.line}: {e.column}: {e.message}")
+    }
+
+    handle(row) catch e { fail mistake("line {reader.line}: {e.message}") }
+  }
+}

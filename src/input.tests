@@ -1,0 +1,113 @@
+import ./samples { at }
+
+const stations = "station,day_starts,spacing_minutes\nKAAA,06:00,15\n"
+const trailers = "trailer,last_valid_day\nteaser,2027-03-09\nfinal,2027-03-12\n"
+
+const orders = "station,order,first_day,last_day,from,to,seconds,trailers,spots,rate,audience\n"
+  + "KAAA,late,2027-03-08,2027-03-09,23:00,02:00,30,final,2,750.25,9000\n"
+
+const log = "station,airing,date,time,seconds,trailer,billed,replaces,audience\n"
+  + "KAAA,a1,2027-03-08,25:30,30,final,750.25,,\n"
+
+fn read(
+  stations_csv: Str = stations,
+  trailers_csv: Str = trailers,
+  orders_csv: Str = orders,
+  log_csv: Str = log,
+) -> Station {
+  var loaded = Campaign(at(12, "19:00"))
+  loaded.add_stations(stations_csv)
+  loaded.add_trailers(trailers_csv)
+  loaded.add_orders(orders_csv)
+  loaded.add_log(log_csv)
+  loaded.sorted_stations()[0]
+}
+
+fn refusal(attempt: fn() -> Station fails InputError) -> Text {
+  _ = attempt() catch e { return e.message }
+  "accepted"
+}
+
+fn order_refusal(before: Str, after: Str) -> Text {
+  refusal(() => read(orders_csv: orders.replace(before, after)))
+}
+
+fn log_refusal(before: Str, after: Str) -> Text {
+  refusal(() => read(log_csv: log.replace(before, after)))
+}
+
+test "rows become a station's orders, and its airings in time order" {
+  expect read(log_csv: log + "KAAA,a2,2027-03-08,12:00,15,teaser,0,late,4500\n") == samples.station(
+    [
+      Order {
+        id: "late",
+        window: samples.window(8, 9, "23:00", "02:00"),
+        seconds: 30,
+        trailers: ["final"],
+        spots: 2,
+        rate: 750_25,
+        audience: 9000,
+      },
+    ],
+    [
+      Airing {
+        id: "a2",
+        at: at(8, "12:00"),
+        seconds: 15,
+        trailer: "teaser",
+        billed: 0,
+        replaces: "late",
+        audience: 4500,
+      },
+      Airing { id: "a1", at: at(9, "01:30"), seconds: 30, trailer: "final", billed: 750_25 },
+    ],
+  )
+}
+
+test "an order lists its trailers, or leaves them blank for any" {
+  cell = each("", "teaser|final", "teaser | final | teaser")
+  expect read(orders_csv: orders.replace("final", cell)).orders[0].trailers == ["teaser", "final"]
+}
+
+test "a spreadsheet's habits make no difference" {
+  saved = "\u{feff}"
+    + log.replace("station", "Station").replace(",", " , ").replace("\n", "\r\n")
+    + ",,,,,,,,\r\n"
+  expect read(log_csv: saved) == read()
+}
+
+test "nothing may be listed twice" {
+  expect refusal(() => read(stations_csv: stations + stations.lines()[1]))
+    == "line 3: station KAAA is listed twice"
+  expect refusal(() => read(trailers_csv: trailers + trailers.lines()[1]))
+    == "line 4: trailer teaser is listed twice"
+  expect refusal(() => read(orders_csv: orders + orders.lines()[1]))
+    == "line 3: KAAA already has an order late"
+  expect refusal(() => read(log_csv: log + log.lines()[1]))
+    == "line 3: KAAA already has an airing a1"
+}
+
+test "a mistake in an order is refused" {
+  expect order_refusal("KAAA", "KAA") == `line 2: station "KAA" isn't in stations.csv`
+  expect order_refusal("final", "finale") == `line 2: trailer "finale" isn't in trailers.csv`
+  expect order_refusal("03-09", "03-07") == "line 2: last_day is before first_day"
+  expect order_refusal("03-0", "04-0") == "line 2: order late doesn't begin before the opening"
+  expect order_refusal(",2,", ",0,").starts_with("line 2: spots: ")
+  expect order_refusal("9000", each("0", "", "4294967296")).starts_with("line 2: audience: ")
+}
+
+test "a mistake in a log is refused" {
+  expect log_refusal("KAAA", "KAA") == `line 2: station "KAA" isn't in stations.csv`
+  expect log_refusal("a1", " ") == "line 2: airing: can't be blank"
+  expect log_refusal("25:30", "1:30am")
+    == "line 2: time: must be a 24-hour time, such as 20:15, 20:15:30 or 25:30"
+  expect log_refusal("03-08", "02-30").starts_with("line 2: date: ")
+  expect log_refusal("750.25", each("", "-1", "750.255", "42949672.96"))
+    .starts_with("line 2: billed: ")
+  expect log_refusal("750.25", "1,750.25").starts_with("line 2: ")
+}
+
+test "a file needs all its columns, even if it has no rows" {
+  expect log_refusal("replaces", "makegood") == "there's no column named replaces"
+  expect refusal(() => read(log_csv: "")) == "there's no column named station"
+}
