@@ -1,0 +1,91 @@
+// These run the real main on a simulated machine that has the example campaign.
+
+import server/scenarios { CommandResult, run_command, write_file }
+
+const stations: [u8] = embed "../example/stations.csv"
+const trailers: [u8] = embed "../example/trailers.csv"
+const orders: [u8] = embed "../example/orders.csv"
+const kaaa: [u8] = embed "../example/logs/kaaa.csv"
+const wbbb: [u8] = embed "../example/logs/wbbb.csv"
+const example_report: [u8] = embed "../example/report.txt"
+
+const log_header = "station,airing,date,time,seconds,trailer,billed,replaces,audience"
+
+fn with_example(scene: fn()) {
+  files: [(Str, [u8])] = [
+    ("film/stations.csv", stations),
+    ("film/trailers.csv", trailers),
+    ("film/orders.csv", orders),
+    ("kaaa.csv", kaaa),
+    ("wbbb.csv", wbbb),
+  ]
+  scenarios.run(main, autostart: false, files: files, scene)
+}
+
+fn spots(arguments: Str) -> CommandResult { run_command("--opening 2027-03-12 film {arguments}") }
+
+test "the example's report, whichever log comes first" with scenarios {
+  logs = each("kaaa.csv wbbb.csv", "wbbb.csv kaaa.csv")
+  with_example(() => {
+    expect spots(logs) == CommandResult { stdout: example_report.utf8_lossy() }
+  })
+}
+
+test "--first-show moves the deadline for replacements" with scenarios {
+  with_example(() => {
+    printed = spots("--first-show 24:00 wbbb.csv").stdout
+    expect printed.contains("W4      news   1,000.00  makes up 50,000 of 50,000 viewers")
+    expect printed.contains("Audience still owed before 2027-03-13 00:00")
+  })
+}
+
+test "a station with no airings is paid nothing, and owes everything" with scenarios {
+  with_example(() => {
+    write_file("empty.csv", log_header)
+    printed = spots("empty.csv").stdout
+    expect printed.contains("Total      0.00     0.00      0.00        325,000\n")
+    expect printed.contains("Credits to request\nNone.\n")
+  })
+}
+
+test "each credit has its reason" with scenarios {
+  (rows, reason) = each(
+    ("KAAA,1,2027-03-08,12:00,30,other,1,,", `trailer "other" isn't one of ours`),
+    ("KAAA,1,2027-03-08,12:00,60,final,1,,", `no order for 60 seconds of "final" at that time`),
+    (
+      "KAAA,1,2027-03-09,23:00,15,teaser,1,,\nKAAA,2,2027-03-09,24:00,15,teaser,1,,",
+      "2027-03-10 00:00    1.00  the orders that it fits are filled",
+    ),
+    ("KAAA,1,2027-03-09,12:00,30,final,1,news,9", "replaces an order that we didn't place"),
+    ("KAAA,1,2027-03-09,12:00,15,final,1,prime,9", "replacement isn't the ordered length"),
+    ("KAAA,1,2027-03-09,12:00,30,teaser,1,prime,9", "replacement isn't an ordered trailer"),
+    ("KAAA,1,2027-03-09,12:00,30,final,1,prime,", "replacement has no audience"),
+    (
+      "KAAA,1,2027-03-08,20:00,30,final,1,,\nKAAA,2,2027-03-09,12:00,30,final,1,prime,9",
+      "prime has nothing left to make up",
+    ),
+  )
+  with_example(() => {
+    write_file("log.csv", "{log_header}\n{rows}")
+    expect spots("log.csv").stdout.contains("{reason}\n\nReplacement spots")
+  })
+}
+
+test "bad input names its file, and prints no report" with scenarios {
+  with_example(() => {
+    expect spots("kaaa.csv lost.csv")
+      == CommandResult { exit_code: 1, stderr: "spots: lost.csv: no such file or folder\n" }
+    expect spots("kaaa.csv kaaa.csv") == CommandResult {
+      exit_code: 1,
+      stderr: "spots: kaaa.csv: line 2: KAAA already has an airing K1\n",
+    }
+  })
+}
+
+test "the command line needs an opening date and a log" with scenarios {
+  with_example(() => {
+    expect spots("").exit_code == 2
+    expect run_command("film kaaa.csv").exit_code == 2
+    expect run_command("--opening friday film kaaa.csv").exit_code == 2
+  })
+}

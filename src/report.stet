@@ -1,0 +1,174 @@
+// Words the stations' statements for the campaign team.
+
+import time { Date }
+import unicode { Align }
+import ./broadcast { ClockTime, LocalTime, whole_day }
+import ./campaign { Release, Station }
+import ./replacements { Objection }
+import ./settlement { Line, Statement }
+
+pub data Account { station: Station, statement: Statement }
+
+pub fn text(accounts: [Account], release: Release) -> Text {
+  [
+    totals(accounts),
+    credits(accounts),
+    replacement_spots(accounts),
+    audience_owed(accounts, release),
+  ].join("\n")
+}
+
+fn totals(accounts: [Account]) -> Text {
+  var rows = accounts.map(account => totals_row(account.station.name, [account]))
+  rows.push(totals_row("Total", accounts))
+  section(
+    "Bills",
+    [
+      ("Station", :left),
+      ("Billed", :right),
+      ("Payable", :right),
+      ("Disputed", :right),
+      ("Audience owed", :right),
+    ],
+    rows,
+  )
+}
+
+fn totals_row(label: Str, accounts: [Account]) -> List<Text> {
+  [
+    label,
+    money(accounts.sum(account => account.station.billed())),
+    money(accounts.sum(account => account.statement.payable())),
+    money(accounts.sum(account => account.statement.disputed())),
+    accounts.sum(account => account.statement.audience_owed()).with_commas(),
+  ]
+}
+
+fn credits(accounts: [Account]) -> Text {
+  var rows = List<List<Text>>()
+  for Account { station, statement } in accounts {
+    for index, airing in station.airings {
+      line = statement.lines[index]
+      if line.disputed == 0 { continue }
+      reason = explain(station, index, line)
+      rows.push([station.name, airing.id, when(airing.at), money(line.disputed), reason])
+    }
+  }
+
+  section(
+    "Credits to request",
+    [
+      ("Station", :left),
+      ("Airing", :left),
+      ("Aired", :left),
+      ("Credit", :right),
+      ("Reason", :left),
+    ],
+    rows,
+  )
+}
+
+fn replacement_spots(accounts: [Account]) -> Text {
+  var rows = List<List<Text>>()
+  for Account { station, statement } in accounts {
+    for index, airing in station.airings {
+      order_id = airing.replaces else continue
+      line = statement.lines[index]
+      decision = explain(station, index, line)
+      rows.push([station.name, airing.id, order_id, money(line.payable), decision])
+    }
+  }
+
+  section(
+    "Replacement spots",
+    [
+      ("Station", :left),
+      ("Airing", :left),
+      ("Order", :left),
+      ("Payable", :right),
+      ("Decision", :left),
+    ],
+    rows,
+  )
+}
+
+fn audience_owed(accounts: [Account], release: Release) -> Text {
+  var rows = List<List<Text>>()
+  for Account { station, statement } in accounts {
+    for index, order in station.orders {
+      delivery = statement.deliveries[index]
+      if delivery.owed == 0 { continue }
+      aired = "{delivery.aired} of {order.spots}"
+      rows.push([
+        station.name,
+        order.id,
+        aired,
+        delivery.made_up.with_commas(),
+        delivery.owed.with_commas(),
+      ])
+    }
+  }
+
+  section(
+    "Audience still owed before {when(release.opening)}",
+    [
+      ("Station", :left),
+      ("Order", :left),
+      ("Spots aired", :right),
+      ("Made up", :right),
+      ("Owed", :right),
+    ],
+    rows,
+  )
+}
+
+fn section(title: Str, columns: [(Str, Align)], rows: [List<Text>]) -> Text {
+  if rows.is_empty() { return "{title}\nNone.\n" }
+
+  headings: List<Text> = columns.map(((heading, _)) => heading)
+  "{title}\n{unicode.format_table([headings] + rows, columns.map(((_, align)) => align))}"
+}
+
+// Says why the airing at this index got its line.
+fn explain(station: Station, index: Size, line: Line) -> Text {
+  airing = station.airings[index]
+  match line.verdict {
+    :fills(filled) => {
+      order = station.orders[filled]
+      "fills {order.id}{overcharge(airing.billed, order.rate)}"
+    }
+    :makes_good(missed, audience) => {
+      order = station.orders[missed]
+      share = "{audience.with_commas()} of {order.audience.with_noun("viewer")}"
+      "makes up {share}{overcharge(airing.billed, order.rate)}"
+    }
+    :faulty(:unknown_trailer) => "trailer \"{airing.trailer}\" isn't one of ours"
+    :faulty(:expired) => "trailer \"{airing.trailer}\" had expired"
+    :faulty(:too_close) => "too soon after airing {station.airings[index - 1].id}"
+    :unordered => "no order for {airing.seconds} seconds of \"{airing.trailer}\" at that time"
+    :surplus => "the orders that it fits are filled"
+    :replaces_nothing => "replaces an order that we didn't place"
+    :refused(objection) => describe(objection)
+    :not_needed(named) => "{station.orders[named].id} has nothing left to make up"
+  }
+}
+
+fn overcharge(billed: Int, rate: Int) -> Text {
+  if billed > rate { ", but billed above the rate of {money(rate)}" } else { "" }
+}
+
+table describe(objection: Objection) -> Str {
+  :after_opening => "replacement wasn't before the opening"
+  :wrong_length  => "replacement isn't the ordered length"
+  :wrong_trailer => "replacement isn't an ordered trailer"
+  :no_audience   => "replacement has no audience"
+}
+
+type Amount = Decimal(2)
+
+fn money(cents: Int) -> Text { Amount.units(cents).text().with_commas() }
+
+// The calendar date and the time on the clock.
+fn when(at: LocalTime) -> Text {
+  "{Date.from_day_number(at.floor_div(whole_day))} {ClockTime { seconds: at.floor_mod(whole_day) }}"
+}
