@@ -14,6 +14,7 @@ data Options {
   logs: Logs,  // the stations' airing logs
   opening: Date,  // the date of opening night
   first_show: ClockTime = ClockTime { seconds: 19 * hour },  // when opening night begins
+  csv: Bool,  // list every airing and its order as CSV, in place of the report
 }
 
 type Logs = List<cli.File> where it.size > 0
@@ -55,7 +56,12 @@ fn main() -> u8 {
   accounts = campaign.sorted_stations()
     .map(station => Account { station, statement: settlement.settle(station, campaign.release) })
 
-  output = report.text(accounts, campaign.release)
+  output = if options.csv {
+    report.sheet(accounts)
+  } else {
+    report.text(accounts, campaign.release)
+  }
+
   io.write_stdout(output) catch e { return io.report(3, "spots: the report is incomplete: {e}") }
   0
 }

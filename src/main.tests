@@ -89,3 +89,29 @@ test "the command line needs an opening date and a log" with scenarios {
     expect run_command("--opening friday film kaaa.csv").exit_code == 2
   })
 }
+
+test "--csv pairs every airing with its order" with scenarios {
+  with_example(() => {
+    expect spots("--csv kaaa.csv wbbb.csv").stdout.lines() == [
+      "station,airing,aired,order,billed,payable,disputed,decision",
+      "KAAA,K1,2027-03-08 20:40,prime,2500.00,2500.00,0.00,fills prime",
+      "KAAA,K2,2027-03-08 20:50,,400.00,0.00,400.00,too soon after airing K1",
+      "KAAA,K3,2027-03-10 01:30,late,300.00,300.00,0.00,fills late",
+      `KAAA,K4,2027-03-10 14:00,,400.00,0.00,400.00,"trailer ""teaser"" had expired"`,
+      `KAAA,K5,2027-03-11 09:15,anytime,450.00,400.00,50.00,`
+        + `"fills anytime, but billed above the rate of 400.00"`,
+      "WBBB,W1,2027-03-08 18:20,news,1000.00,1000.00,0.00,fills news",
+      `WBBB,W2,2027-03-11 12:10,news,1000.00,600.00,400.00,"makes up 30,000 of 50,000 viewers"`,
+      `WBBB,W3,2027-03-11 21:05,news,1000.00,1000.00,0.00,"makes up 50,000 of 50,000 viewers"`,
+      "WBBB,W4,2027-03-12 22:00,,1000.00,0.00,1000.00,replacement wasn't before the opening",
+    ]
+  })
+}
+
+test "a log can't put a formula in the sheet or an escape code in the report" with scenarios {
+  with_example(() => {
+    write_file("log.csv", "{log_header}\nKAAA,=1+1,2027-03-08,12:00,30,\u{1b}[2J,1,,")
+    expect spots("--csv log.csv").stdout.contains("'=1+1")
+    expect not spots("log.csv").stdout.contains("\u{1b}")
+  })
+}

@@ -1,5 +1,6 @@
 // Words the stations' statements for the campaign team.
 
+import csv
 import time { Date }
 import unicode { Align }
 import ./broadcast { ClockTime, LocalTime, whole_day }
@@ -127,6 +128,35 @@ fn section(title: Str, columns: [(Str, Align)], rows: [List<Text>]) -> Text {
 
   headings: List<Text> = columns.map(((heading, _)) => heading)
   "{title}\n{unicode.format_table([headings] + rows, columns.map(((_, align)) => align))}"
+}
+
+// Every airing and the order that it counts toward, as CSV for a spreadsheet.
+pub fn sheet(accounts: [Account]) -> Text {
+  var writer = csv.Writer.for_people(',', line_ending: :lf)
+  writer.write_row([
+    "station", "airing", "aired", "order", "billed", "payable", "disputed", "decision",
+  ])
+  for Account { station, statement } in accounts {
+    for index, airing in station.airings {
+      line = statement.lines[index]
+      writer.write_row([
+        station.name,
+        airing.id,
+        when(airing.at),
+        if line.verdict is :fills(order) | :makes_good(order, _) {
+          station.orders[order].id
+        } else {
+          ""
+        },
+        Amount.units(airing.billed).text(),
+        Amount.units(line.payable).text(),
+        Amount.units(line.disputed).text(),
+        explain(station, index, line),
+      ])
+    }
+  }
+
+  writer.take_text()
 }
 
 // Says why the airing at this index got its line.
