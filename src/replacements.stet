@@ -33,9 +33,9 @@ pub fn find_objection(
 // The missed audience that a replacement makes up, and what it's paid.
 pub data Award { audience: Audience, payable: Cents = 0 }
 
-// Awards each offer in turn, until the missed audience is made up. The offers earn the rate in
-// proportion to their audience, but as one pool, since a station often bills the first of two small
-// spots in full and runs the second free.
+// Awards each offer in turn, until the missed audience is made up. Each earns the rate in
+// proportion to its audience. What one earns but wasn't billed for goes to the others, since a
+// station often bills the first of two small spots in full and runs the second free.
 pub fn award(order: Order, missed: Size, offers: [Airing]) -> List<Award> {
   require missed <= order.spots
   claim result.size == offers.size
@@ -53,25 +53,35 @@ pub fn award(order: Order, missed: Size, offers: [Airing]) -> List<Award> {
     <= order.rate * result.sum(given => given.audience)
 
   shortfall = missed * order.audience
-  var awards = List<Award>(), made_up = 0
+  var awards = List<Award>(), made_up: Size = 0, paid = 0
   for offer in offers {
+    invariant awards.sum(given => given.payable) == paid
+    invariant paid * order.audience <= order.rate * made_up
+
     audience = min(min(offer.audience, order.audience), shortfall - made_up)
-    awards.push(Award { audience })
+    payable = min(offer.billed, worth(audience, order))
+    awards.push(Award { audience, payable })
     made_up += audience
+    paid += payable
   }
 
-  earned =
-    order.rate.mul_div(made_up, order.audience, :floor) else panic("it's at most the order's price")
-  var pool = earned
+  earned = worth(made_up, order)
   for index, offer in offers {
     invariant awards.sum(given => given.audience) == made_up
-    invariant pool >= 0 and awards.sum(given => given.payable) + pool == earned
+    invariant awards.sum(given => given.payable) == paid and paid <= earned
 
     if awards[index].audience == 0 { continue }
-    payable = min(min(offer.billed, order.rate), pool)
-    awards[index].payable = payable
-    pool -= payable
+    extra = min(min(offer.billed, order.rate) - awards[index].payable, earned - paid)
+    awards[index].payable += extra
+    paid += extra
   }
 
   awards
+}
+
+// What this many viewers cost at the order's rate, rounded down to a cent.
+fn worth(viewers: Size, order: Order) -> Int {
+  claim result * order.audience <= order.rate * viewers < (result + 1) * order.audience
+
+  order.rate.mul_div(viewers, order.audience, :floor) else panic("it's at most the order's price")
 }

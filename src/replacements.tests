@@ -50,3 +50,15 @@ test "nothing is earned once nothing is missing" {
   expect awards(prime(), 0, [offer(10_000)]) == [(0, 0)]
   expect awards(prime(), 1, [offer(10_000, 5), offer(10_000)]) == [(10_000, 5), (0, 0)]
 }
+
+test "a credit falls on the spot whose audience was short" {
+  expect awards(Order { ..prime(), spots: 2 }, 2, [offer(6_000), offer(10_000, 900_00)])
+    == [(6_000, 700_00), (10_000, 900_00)]
+}
+
+test "the largest figures don't overflow" {
+  most = (1 << 32) - 1
+  order = Order { ..prime(), spots: 1_000_000, rate: most, audience: most }
+  expect awards(order, 1_000_000, [offer(most, most), offer(most, most)])
+    == [(most, most), (most, most)]
+}
