@@ -26,11 +26,17 @@ pub type OrderedAudience = Audience where it >= 1
 pub data Airing {
   id: Text,
   at: LocalTime,
+  is_daylight_saving: Bool = false,
   seconds: Int,
   trailer: Text,
   billed: Cents,
   replaces: Text? = none,  // A replacement spot names the order that it's offered for.
   audience: Audience = 0,  // As the station supplied it, if it did.
+}
+
+// The airing's time on a clock that's never put forward or back, for measuring between airings.
+pub fn Airing.standard_time(self) -> Int {
+  if @is_daylight_saving { @at - broadcast.hour } else { @at }
 }
 
 pub data Station {

@@ -24,7 +24,7 @@ pub fn Campaign.sorted_stations(self) -> List<Station> {
   var stations = @stations.values().sorted_by(station => station.name)
   for edit station in stations {
     station.orders.sort_by(order => order.id)
-    station.airings.sort_by(airing => (airing.at, airing.id))
+    station.airings.sort_by(airing => (airing.standard_time(), airing.id))
   }
 
   stations
@@ -128,6 +128,7 @@ data LogRow {
   airing: Name,
   date: Date,
   time: ClockTime,
+  daylight_saving: Bool?,
   seconds: Seconds,
   trailer: Text,
   billed: Price,
@@ -148,6 +149,7 @@ fn Campaign.add_airing(edit self, row: LogRow) {
   station.airings.push(Airing {
     id: row.airing,
     at: row.time.on(row.date),
+    is_daylight_saving: row.daylight_saving else false,
     seconds: row.seconds,
     trailer: row.trailer,
     billed: row.billed.units,
@@ -162,18 +164,23 @@ fn unknown_station(name: Str) -> InputError { mistake("station \"{name}\" isn't 
 
 fn malformed(e: csv.ParseError) -> InputError { mistake("line {e.line}: {e.kind.message()}") }
 
+const optional_columns: [Str] = ["daylight_saving"]
+
 fn each_row<Row: csv.Csv + Owned>(text: Str, handle: fn(Row) fails InputError) {
   var reader = csv.named_reader(text, ',') catch e { fail malformed(e) }
   reader.rename_columns(name => name.trim().lower_ascii()) catch e { fail malformed(e) }
 
   // Without this, an empty file would pass for a log in which nothing aired.
   for name in csv.column_names<Row>() {
-    if not reader.names.has(name) { fail mistake("there's no column named {name}") }
+    if not reader.names.has(name) and not optional_columns.has(name) {
+      fail mistake("there's no column named {name}")
+    }
   }
 
+  options = csv.RecordOptions { trim_cells: true, allow_missing: optional_columns }
   while (reader.next() catch e { fail malformed(e) }) {
     if reader.row.all(cell => cell.is_blank()) { continue }
-    row = reader.decode<Row>(csv.RecordOptions { trim_cells: true }) catch e {
+    row = reader.decode<Row>(options) catch e {
       fail mistake("line {e.line}: {e.column}: {e.message}")
     }
 

@@ -115,3 +115,21 @@ test "a log can't put a formula in the sheet or an escape code in the report" wi
     expect not spots("log.csv").stdout.contains("\u{1b}")
   })
 }
+
+test "spacing is measured in real minutes when the clocks change" with scenarios {
+  (first, second, is_too_close) = each(
+    ("01:55,no", "03:05,yes", true),
+    ("01:55,yes", "01:05,no", true),
+    ("01:30,yes", "01:30,no", false),
+  )
+
+  with_example(() => {
+    header = "station,airing,date,time,daylight_saving,seconds,trailer,billed,replaces,audience"
+    write_file(
+      "log.csv",
+      "{header}\nKAAA,1,2027-03-10,{first},30,final,1,,\nKAAA,2,2027-03-10,{second},30,final,1,,",
+    )
+    decision = if is_too_close { "too soon after airing 1" } else { "fills anytime" }
+    expect spots("--csv log.csv").stdout.ends_with(",{decision}\n")
+  })
+}

@@ -16,14 +16,23 @@ pub spec fn is_in_date(airing: Airing, day_starts: DayStart, release: Release) -
 
 pub spec fn is_in_time_order(airings: [Airing]) -> Bool {
   every later in 0..airings.size {
-    every earlier in 0..later { airings[earlier].at <= airings[later].at }
+    every earlier in 0..later {
+      airings[earlier].standard_time() <= airings[later].standard_time()
+    }
   }
+}
+
+pub fn is_chronological(airings: [Airing]) -> Bool {
+  claim if result { is_in_time_order(airings) }
+
+  airings.map(airing => airing.standard_time()).is_sorted()
 }
 
 // No earlier airing is too close to this one, or at the very same time.
 pub spec fn is_spaced(station: Station, index: Int) -> Bool {
   0 <= index < station.airings.size and every earlier in 0..index {
-    station.airings[index].at - station.airings[earlier].at >= max(station.spacing, 1)
+    station.airings[index].standard_time() - station.airings[earlier].standard_time()
+      >= max(station.spacing, 1)
   }
 }
 
@@ -46,6 +55,6 @@ pub fn find_fault(station: Station, index: Size, release: Release) -> Fault? {
   if index == 0 { return none }
 
   // A gap of nothing is one spot that was logged twice, even where there's no minimum.
-  gap = airing.at - station.airings[index - 1].at
+  gap = airing.standard_time() - station.airings[index - 1].standard_time()
   if gap < station.spacing or gap == 0 { :too_close } else { none }
 }

@@ -30,10 +30,7 @@ pub fn Statement.disputed(self) -> Int { @lines.sum(line => line.disputed) }
 pub fn Statement.audience_owed(self) -> Int { @deliveries.sum(delivery => delivery.owed) }
 
 pub fn settle(station: Station, release: Release) -> Statement {
-  require every index in 1..station.airings.size {
-    station.airings[index - 1].at <= station.airings[index].at
-  }
-
+  require screening.is_chronological(station.airings)
   claim are_justified(result.lines, station, release)
   claim result.payable() + result.disputed() == station.billed()
 
@@ -47,7 +44,8 @@ pub fn settle(station: Station, release: Release) -> Statement {
   claim every later in 0..station.airings.size {
     every earlier in 0..later {
       if earns_something(result.lines[earlier]) and earns_something(result.lines[later]) {
-        station.airings[later].at - station.airings[earlier].at >= station.spacing
+        station.airings[later].standard_time() - station.airings[earlier].standard_time()
+          >= station.spacing
       }
     }
   }
