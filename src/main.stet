@@ -40,9 +40,10 @@ fn bad_file(name: Str, problem: Str) -> BadFile {
 fn load(options: Options) -> Campaign {
   var campaign = Campaign(options.first_show.on(options.opening))
   folder = options.campaign.path()
-  load_file("{folder}/stations.csv", "stations.csv", text => campaign.add_stations(text))
-  load_file("{folder}/trailers.csv", "trailers.csv", text => campaign.add_trailers(text))
-  load_file("{folder}/orders.csv", "orders.csv", text => campaign.add_orders(text))
+  name = options.campaign.text().trim_suffix("/")
+  load_file("{folder}/stations.csv", "{name}/stations.csv", text => campaign.add_stations(text))
+  load_file("{folder}/trailers.csv", "{name}/trailers.csv", text => campaign.add_trailers(text))
+  load_file("{folder}/orders.csv", "{name}/orders.csv", text => campaign.add_orders(text))
   for log in options.logs {
     load_file(log.path(), log.text(), text => campaign.add_log(text))
   }

@@ -73,6 +73,11 @@ test "each credit has its reason" with scenarios {
 
 test "bad input names its file, and prints no report" with scenarios {
   with_example(() => {
+    expect run_command("--opening 2027-03-12 lost/ kaaa.csv") == CommandResult {
+      exit_code: 1,
+      stderr: "spots: lost/stations.csv: no such file or folder\n",
+    }
+
     expect spots("kaaa.csv lost.csv")
       == CommandResult { exit_code: 1, stderr: "spots: lost.csv: no such file or folder\n" }
     expect spots("kaaa.csv kaaa.csv") == CommandResult {
