@@ -26,3 +26,24 @@ SPEC.md is a brief, so these are decisions for the owner to confirm.
 5. We never pay for two airings on one station that are closer together than its minimum spacing.
 6. We never pay more than the ordered rate, and we pay for replacements only as far as they deliver
    missed audience before opening night.
+
+## Other rules
+- Of equally strict orders, the one with less replacement audience on offer is filled first, then the
+  one with the higher rate, and then the one whose id sorts first.
+- Once it's settled how many spots each order gets, airings are paired so as to pay the most. So a free
+  bonus spot doesn't push out a billed one.
+- A replacement serves only the order that it names, and only by its audience, even if it fits a window.
+  It may air before the spot that it replaces.
+- A replacement may use another valid trailer once all of its order's trailers have expired.
+- A replacement with a blank or zero audience earns nothing.
+- Replacements are used from the highest billed down, then by the larger audience. What one earns but
+  wasn't billed for goes to the others that count for the same order. Shares round down to a cent.
+- Of two airings at the same second, the one whose id sorts later is too close, even with a spacing of 0.
+- The program doesn't know today's date. A spot that isn't in the logs is owed, even if its window is
+  still to come or its station's log wasn't given.
+- An unknown trailer or `replaces` in a log is disputed. An unknown station, an unknown trailer in an
+  order, or a repeated id stops the run.
+- An order has to begin before the opening, and its hours can't cross the start of a broadcast day.
+- The order of rows and of log files makes no difference.
+- A spot costs at most 42,949,672.95 and has at most 4,294,967,295 viewers, and an order has at most a
+  million spots. Nothing is negative. These limits keep the arithmetic exact.
