@@ -143,7 +143,7 @@ proof fn rivals_lose_nothing(
   if end > 0 {
     rivals_lose_nothing(other, holders, wanted_by, rank, end - 1)
     one_more_rival(other, wanted_by, rank, end - 1)
-    one_more_rival(holders, wanted_by, rank, end - 1)
+    one_more_rival(holders, wanted_by, rank, end - 1)  // Both sides gain the same rival.
   }
 }
 
