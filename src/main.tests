@@ -138,3 +138,126 @@ test "spacing is measured in real minutes when the clocks change" with scenarios
     expect spots("--csv log.csv").stdout.ends_with(",{decision}\n")
   })
 }
+
+// Runs on KAAA's log, with some prime spots at 2,500.00 and some anytime spots at 400.00.
+fn prime_and_anytime(prime: Int, anytime: Int, log: [Str], options: Str = "") -> CommandResult {
+  write_file("film/stations.csv", "station,day_starts,spacing_minutes\nKAAA,06:00,15")
+  write_file("film/trailers.csv", "trailer,last_valid_day\nfinal,2027-03-12\nteaser,2027-03-07")
+  order_rows = [
+    "station,order,first_day,last_day,from,to,seconds,trailers,spots,rate,audience",
+    "KAAA,prime,2027-03-08,2027-03-08,20:00,23:00,30,,{prime},2500.00,120000",
+    "KAAA,anytime,2027-03-08,2027-03-11,06:00,06:00,30,,{anytime},400.00,20000",
+  ]
+  write_file("film/orders.csv", order_rows.join("\n"))
+  write_file("log.csv", "{log_header}\n{log.join("\n")}")
+  spots("log.csv {options}")
+}
+
+test "a prime spot that aired as ordered is paid as prime, despite a replacement" with scenarios {
+  log = [
+    "KAAA,K1,2027-03-08,20:30,30,final,2500.00,,",
+    "KAAA,K2,2027-03-10,20:30,30,final,0.00,prime,120000",
+  ]
+  expected = """
+    Bills
+    Station    Billed   Payable  Disputed  Audience owed
+    KAAA     2,500.00  2,500.00      0.00         20,000
+    Total    2,500.00  2,500.00      0.00         20,000
+
+    Credits to request
+    None.
+
+    Replacement spots
+    Station  Airing  Order  Payable  Decision
+    KAAA     K2      prime     0.00  prime has nothing left to make up
+
+    Audience still owed before 2027-03-12 19:00
+    Station  Order    Spots aired  Made up    Owed
+    KAAA     anytime       0 of 1        0  20,000
+
+    """
+  with_example(() => {
+    expect prime_and_anytime(1, 1, log) == CommandResult { stdout: expected }
+  })
+}
+
+fn expect_sheet(prime: Int, anytime: Int, log: [Str], sheet: [Str]) {
+  header = "station,airing,aired,order,billed,payable,disputed,decision"
+  with_example(() => {
+    expect prime_and_anytime(prime, anytime, log, "--csv")
+      == CommandResult { stdout: "{header}\n{sheet.join("\n")}\n" }
+  })
+}
+
+test "an airing billed as anytime goes to anytime if a replacement covers prime" with scenarios {
+  log = [
+    "KAAA,K1,2027-03-08,20:30,30,final,400.00,,",
+    "KAAA,K2,2027-03-10,20:30,30,final,2500.00,prime,120000",
+  ]
+  sheet = [
+    "KAAA,K1,2027-03-08 20:30,anytime,400.00,400.00,0.00,fills anytime",
+    `KAAA,K2,2027-03-10 20:30,prime,2500.00,2500.00,0.00,"makes up 120,000 of 120,000 viewers"`,
+  ]
+  expect_sheet(1, 1, log, sheet)
+}
+
+test "an airing billed above prime's rate stays with prime" with scenarios {
+  log = [
+    "KAAA,K1,2027-03-08,20:30,30,final,2600.00,,",
+    "KAAA,K2,2027-03-10,20:30,30,final,2500.00,prime,120000",
+  ]
+  sheet = [
+    `KAAA,K1,2027-03-08 20:30,prime,2600.00,2500.00,100.00,`
+      + `"fills prime, but billed above the rate of 2,500.00"`,
+    "KAAA,K2,2027-03-10 20:30,,2500.00,0.00,2500.00,prime has nothing left to make up",
+  ]
+  expect_sheet(1, 1, log, sheet)
+}
+
+test "of two covered prime spots, only the one that wasn't billed gives way" with scenarios {
+  log = [
+    "KAAA,K1,2027-03-08,20:30,30,final,400.00,,",
+    "KAAA,K2,2027-03-08,21:30,30,final,2500.00,,",
+    "KAAA,K3,2027-03-10,20:30,30,final,2500.00,prime,120000",
+    "KAAA,K4,2027-03-11,20:30,30,final,0.00,prime,120000",
+  ]
+  sheet = [
+    "KAAA,K1,2027-03-08 20:30,anytime,400.00,400.00,0.00,fills anytime",
+    "KAAA,K2,2027-03-08 21:30,prime,2500.00,2500.00,0.00,fills prime",
+    `KAAA,K3,2027-03-10 20:30,prime,2500.00,2500.00,0.00,"makes up 120,000 of 120,000 viewers"`,
+    "KAAA,K4,2027-03-11 20:30,,0.00,0.00,0.00,prime has nothing left to make up",
+  ]
+  expect_sheet(2, 2, log, sheet)
+}
+
+test "an airing that's too soon or expired is no sign that prime aired" with scenarios {
+  log = [
+    "KAAA,K1,2027-03-08,20:30,30,final,400.00,,",
+    "KAAA,K2,2027-03-08,20:35,30,final,2500.00,,",
+    "KAAA,K3,2027-03-08,21:30,30,teaser,2500.00,,",
+    "KAAA,K4,2027-03-08,22:30,30,final,2500.00,prime,120000",
+  ]
+  sheet = [
+    "KAAA,K1,2027-03-08 20:30,anytime,400.00,400.00,0.00,fills anytime",
+    "KAAA,K2,2027-03-08 20:35,,2500.00,0.00,2500.00,too soon after airing K1",
+    `KAAA,K3,2027-03-08 21:30,,2500.00,0.00,2500.00,"trailer ""teaser"" had expired"`,
+    `KAAA,K4,2027-03-08 22:30,prime,2500.00,2500.00,0.00,"makes up 120,000 of 120,000 viewers"`,
+  ]
+  expect_sheet(1, 1, log, sheet)
+}
+
+test "small replacements that add up don't displace a prime spot that aired" with scenarios {
+  log = [
+    "KAAA,K1,2027-03-08,20:30,30,final,2500.00,,",
+    "KAAA,K2,2027-03-09,11:00,30,final,400.00,,",
+    "KAAA,K3,2027-03-10,12:00,30,final,0.00,prime,70000",
+    "KAAA,K4,2027-03-11,12:00,30,final,0.00,prime,50000",
+  ]
+  sheet = [
+    "KAAA,K1,2027-03-08 20:30,prime,2500.00,2500.00,0.00,fills prime",
+    "KAAA,K2,2027-03-09 11:00,anytime,400.00,400.00,0.00,fills anytime",
+    "KAAA,K3,2027-03-10 12:00,,0.00,0.00,0.00,prime has nothing left to make up",
+    "KAAA,K4,2027-03-11 12:00,,0.00,0.00,0.00,prime has nothing left to make up",
+  ]
+  expect_sheet(1, 2, log, sheet)
+}
