@@ -96,20 +96,35 @@ fn may_fill(order: DrawnOrder, airings: [DrawnAiring], index: Size) -> Bool {
     and (order.only is none or order.only == airing.trailer)
 }
 
-// What an order is owed if this many of its spots air as ordered.
-fn owed(orders: [DrawnOrder], which: Size, airings: [DrawnAiring], aired: Int) -> Int {
-  var left = (orders[which].spots - aired) * orders[which].audience
+// The audience that sound replacements offer for an order.
+fn offered(orders: [DrawnOrder], which: Size, airings: [DrawnAiring]) -> Int {
+  var total = 0
   for index, airing in airings {
     is_in_time = airing.day is :tuesday or airing.slot is :afternoon
     only = orders[which].only
     is_accepted =
       only is none or only == airing.trailer or (only == :teaser and airing.day is :friday)
     if airing.replaces == which and is_in_time and is_accepted and may_earn(airings, index) {
-      left -= min(airing.audience, orders[which].audience)
+      total += min(airing.audience, orders[which].audience)
     }
   }
 
-  max(left, 0)
+  total
+}
+
+// What an order is owed if this many of its spots air as ordered.
+fn owed(orders: [DrawnOrder], which: Size, airings: [DrawnAiring], aired: Int) -> Int {
+  max((orders[which].spots - aired) * orders[which].audience - offered(orders, which, airings), 0)
+}
+
+// How many of an order's spots the bill suggests were aired.
+fn billed_spots(order: DrawnOrder, airings: [DrawnAiring]) -> Int {
+  var count = 0
+  for index, airing in airings {
+    if may_fill(order, airings, index) and airing.billed >= order.rate { count += 1 }
+  }
+
+  min(count, order.spots)
 }
 
 // How many spots each order gets, for every way to pair the airings.
@@ -130,22 +145,59 @@ fn possible_counts(orders: [DrawnOrder], airings: [DrawnAiring]) -> Set<List<Int
   found
 }
 
-test "an order is owed audience only for the sake of one that's at least as strict" (
+data RankedSpot { which: Size, cover: Int, waits: Bool }
+
+// Every ordered spot, in the order in which they're filled.
+fn ranked_spots(orders: [DrawnOrder], airings: [DrawnAiring]) -> List<RankedSpot> {
+  var spots = List<RankedSpot>()
+  for which, order in orders {
+    var unused = offered(orders, which, airings)
+    for spot in 0..order.spots {
+      cover = min(unused, order.audience)
+      unused -= cover
+      waits = cover == order.audience and spot < order.spots - billed_spots(order, airings)
+      spots.push(RankedSpot { which, cover, waits })
+    }
+  }
+
+  spots.sorted_by(spot => {
+    (spot.waits, orders[spot.which].choice(), spot.cover, -orders[spot.which].rate, spot.which)
+  })
+}
+
+test "each spot in turn is filled, unless that would cost an earlier one" (
+  orders: [DrawnOrder; 3],
+  drawn: [DrawnAiring; 8],
+) {
+  airings = drawn.sorted_by(airing => airing.minute())
+  possible = possible_counts(orders, airings)
+  var counts = List.filled(orders.size, 0)
+  for spot in ranked_spots(orders, airings) {
+    counts[spot.which] += 1
+    if not possible.has(counts) { counts[spot.which] -= 1 }
+  }
+
+  expect settle_drawn(orders, airings).deliveries.map(delivery => delivery.aired) == counts
+}
+
+// What an order lacks if this many of its spots air as ordered: billed spots, and audience.
+fn lack(orders: [DrawnOrder], which: Size, airings: [DrawnAiring], aired: Int) -> (Int, Int) {
+  (max(billed_spots(orders[which], airings) - aired, 0), owed(orders, which, airings, aired))
+}
+
+test "an order lacks a billed spot or audience only for one that's at least as strict" (
   orders: [DrawnOrder; 3],
   drawn: [DrawnAiring; 8],
 ) {
   airings = drawn.sorted_by(airing => airing.minute())
   deliveries = settle_drawn(orders, airings).deliveries
+  settled = List.filled_by(3, which => lack(orders, which, airings, deliveries[which].aired))
   for counts in possible_counts(orders, airings) {
-    change = List.filled_by(
-      3,
-      which => owed(orders, which, airings, counts[which]) - deliveries[which].owed,
-    )
+    other = List.filled_by(3, which => lack(orders, which, airings, counts[which]))
     for gainer in 0..3 {
-      expect change[gainer] >= 0
-        or [0, 1, 2].any(
-          loser => change[loser] > 0 and orders[loser].choice() <= orders[gainer].choice()
-        )
+      expect other[gainer] >= settled[gainer] or [0, 1, 2].any(loser => {
+        other[loser] > settled[loser] and orders[loser].choice() <= orders[gainer].choice()
+      })
     }
   }
 }
