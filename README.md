@@ -68,14 +68,26 @@ shows each. Columns may be in any order, and others are ignored. Write dates as 
 1. An airing earns nothing if its trailer is unknown or expired, or if it starts too soon after the
    station's previous airing.
 2. Ordinary airings are paired with orders by window, length and trailer. Stricter orders come first,
-   but a spot that replacements cover in full comes last. Each airing is paid its order's rate or what
-   was billed, whichever is less.
+   apart from spots that wait until last (see below). Each airing is paid its order's rate or what was
+   billed, whichever is less.
 3. Replacements make up for what their order still misses. One has to air before the opening, with the
    ordered length and trailer. It counts for its audience, up to one spot's, and earns that share of
    the rate. Several small ones can add up.
 4. The rest of the bill is disputed, and the rest of the missed audience is owed.
 
-[NOTES.md](NOTES.md) has the finer rules, and the open questions.
+Spots that replacements cover in full wait until last, but only as far as the bill suggests that they
+were missed. For each order, we count the ordinary airings that fit it, pass step 1 and are billed at its
+rate or more. An airing may be in several orders' counts. At most the ordered spots less that count may
+wait, and the others keep their place. So when a replacement covers a prime spot at 2,500.00, an airing
+in prime that's billed 2,500.00 fills it, and one that's billed 400.00 goes to an anytime order that
+needs it.
+
+**The charge is only a sign of what the station meant.** A discounted spot can still give way. If that
+airing is billed 2,400.00, it goes to the anytime order too, and whatever is above that order's rate is
+requested as a credit. So is the difference when a stricter but cheaper order keeps an airing that was
+billed for a dearer one. Check such credits before you send them.
+
+[NOTES.md](NOTES.md) has the finer rules, and any open questions.
 
 ## What's proved
 These are proved of every station's settlement, from its orders and airings as they were read:

@@ -131,18 +131,24 @@ fn fill_orders(station: Station, edit lines: List<Line>) {
 }
 
 // Some of an order's spots, and the audience that replacements could make up for each of them.
-type Turn { order: Size, spots: SpotCount, cover: Int }
+type Turn { order: Size, spots: SpotCount, cover: Int, waits: Bool = false }
 
 // The strictest orders come first, and among equals those with the least cover, then the dearest.
-// But a spot that replacements cover in full loses nothing by being missed, so it waits until last.
+// But spots that replacements cover in full wait until last, as far as the bill suggests that they
+// were missed.
 fn turns_of(station: Station, lines: [Line]) -> List<Turn> {
   var turns = List<Turn>()
   for index, order in station.orders {
     offered =
       offers_for(index, lines).sum(offer => min(station.airings[offer].audience, order.audience))
     covered = min(offered / order.audience, order.spots)
-    if covered > 0 {
-      turns.push(Turn { order: index, spots: covered, cover: order.audience })
+    waiting = if covered == 0 { 0 } else { min(covered, unbilled_spots(order, station, lines)) }
+    if waiting > 0 {
+      turns.push(Turn { order: index, spots: waiting, cover: order.audience, waits: true })
+    }
+
+    if covered > waiting {
+      turns.push(Turn { order: index, spots: covered - waiting, cover: order.audience })
     }
 
     // What's left over covers a part of one more spot.
@@ -158,8 +164,15 @@ fn turns_of(station: Station, lines: [Line]) -> List<Turn> {
 
   turns.sorted_by(turn => {
     order = station.orders[turn.order]
-    (turn.cover == order.audience, flexibility(order), turn.cover, -order.rate)
+    (turn.waits, flexibility(order), turn.cover, -order.rate)
   })
+}
+
+// An order's spots, less the airings that could fill it and are billed at its rate or more.
+fn unbilled_spots(order: Order, station: Station, lines: [Line]) -> Size {
+  billed = candidates_for(order, station, lines)
+    .count(index => station.airings[index].billed >= order.rate)
+  max(order.spots - billed, 0)
 }
 
 // The indexes of the sound replacements for an order that haven't been used.

@@ -89,12 +89,42 @@ test "a replacement has to be in date, well spaced and before the opening" {
     == [:faulty(:expired), :unordered, :faulty(:too_close), :refused(:after_opening)]
 }
 
+fn billed_at(billed: Cents) -> Airing { Airing { ..airing(8, "20:00"), billed } }
+
 test "a stricter order gives way only if replacements cover it in full" {
   orders = [prime(), anytime()]
-  expect verdicts(orders, [airing(8, "20:00"), replacement(10, "prime", 10_000)])
+  expect verdicts(orders, [billed_at(999_99), replacement(10, "prime", 10_000)])
     == [:fills(1), :makes_good(0, 10_000)]
-  expect verdicts(orders, [airing(8, "20:00"), replacement(10, "prime", 9_999)])
+  expect verdicts(orders, [billed_at(each(999_99, 1000_00)), replacement(10, "prime", 9_999)])
     == [:fills(0), :not_needed(0)]
+}
+
+test "a covered order keeps an airing that's billed at its rate or more" {
+  airings = [billed_at(each(1000_00, 1000_01)), replacement(10, "prime", 10_000)]
+  expect verdicts([prime(), anytime()], airings) == [:fills(0), :not_needed(0)]
+}
+
+test "a covered order keeps no more billed airings than it has spots" {
+  airings = [airing(8, "20:00"), airing(8, "21:00"), replacement(10, "prime", 10_000)]
+  expect settled([prime(), anytime()], airings).deliveries.map(delivery => delivery.aired) == [1, 1]
+}
+
+test "one billed airing keeps each order that it fits from waiting" {
+  evening = samples.order("evening", window(8, 8, "16:00", "21:00"))
+  airings = [
+    Airing { ..airing(8, "17:00"), billed: 400_00 },
+    airing(8, "20:00"),
+    replacement(10, "prime", 10_000),
+    replacement(11, "evening", 10_000),
+  ]
+  expect verdicts([prime(), evening, anytime()], airings)
+    == [:fills(1), :fills(0), :not_needed(0), :not_needed(1)]
+}
+
+test "a covered spot that doesn't wait still comes after an equally strict one" {
+  twin = Order { ..prime(), id: "twin", rate: 400_00 }
+  expect verdicts([prime(), twin], [airing(8, "20:00"), replacement(10, "prime", 10_000)])
+    == [:fills(1), :makes_good(0, 10_000)]
 }
 
 test "of two equal orders, the one with a replacement is the one that was missed" {
