@@ -95,6 +95,9 @@ These are proved of every station's settlement, from its orders and airings as t
 - An expired trailer earns no money, fills no order and makes up for none.
 - An airing counts toward at most one order. If it fills one, it has the ordered window, length and
   trailer, and is paid the rate or what was billed, whichever is less.
+- While an order has fewer spots filled than the bill suggests were aired (the count above, up to its
+  ordered spots), every ordinary airing that fits it and passes step 1 fills it or an order that's at
+  least as strict. Measuring an order's airtime, which decides how strict it is, is only tested.
 - Two airings that are closer than the minimum spacing never both earn.
 - A replacement that counts aired before the opening, at the ordered length, and is paid at most the rate.
 
@@ -103,8 +106,8 @@ than the missed audience, and cost no more per viewer than the order. Gathering 
 
 **Checked on every run.** Each pairing has to pass a check, or the program stops with no report. It's
 proved that if it passes, no spots are overfilled, and no other pairing could fill more of them except
-at the cost of ones that rank higher. Ranking the spots, and finding all the airings that fit them, are
-only tested, against a model that tries every pairing.
+at the cost of ones that rank higher. The rest of the ranking, such as which spots replacements cover and
+how ties are broken, is only tested, against a model that tries every pairing.
 
 **Only tested:** that no credit comes of pairing airings with the wrong rates, the audience that's
 owed, which trailers a replacement may use, reading the files, and the report with its grand totals.

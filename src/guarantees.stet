@@ -56,6 +56,51 @@ pub spec fn earns_something(line: Line) -> Bool {
   line.payable > 0 or line.verdict is :fills(_) | :makes_good(_, _)
 }
 
+// It has less airtime, or as much and fewer trailers.
+pub spec fn is_stricter(order: Order, other: Order) -> Bool {
+  order.window.airtime() < other.window.airtime()
+    or (order.window.airtime() == other.window.airtime()
+      and order.trailers.size < other.trailers.size)
+}
+
+// It's an ordinary airing that fits the order, and isn't expired or too soon.
+pub spec fn could_fill(index: Int, order: Order, station: Station, release: Release) -> Bool {
+  station.airings.get(index) is some(airing)
+    and airing.replaces is none
+    and is_as_ordered(airing, order, station.day_starts)
+    and is_in_date(airing, station.day_starts, release)
+    and is_spaced(station, index)
+}
+
+// How many of an order's spots the bill suggests were aired.
+pub spec fn billed_spots(order: Order, station: Station, release: Release) -> Int {
+  count = range_list(0, station.airings.size).count(index => {
+    could_fill(index, order, station, release) and station.airings[index].billed >= order.rate
+  })
+
+  min(count, order.spots)
+}
+
+pub spec fn count_filled(lines: [Line], order: Int) -> Int {
+  lines.count(line => line.verdict is :fills(filled) and filled == order)
+}
+
+// Each airing that could fill the order fills one that's at least as strict.
+pub spec fn gave_up_nothing(
+  order: Order,
+  lines: [Line],
+  station: Station,
+  release: Release,
+) -> Bool {
+  every index, line in lines {
+    if could_fill(index, order, station, release) {
+      line.verdict is :fills(filled)
+        and station.orders.get(filled) is some(other)
+        and not is_stricter(order, other)
+    }
+  }
+}
+
 pub proof fn totals_add_up(lines: [Line], airings: [Airing]) {
   require lines.size == airings.size
   require every index, line in lines { line.payable + line.disputed == airings[index].billed }

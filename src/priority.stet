@@ -32,8 +32,18 @@ pub spec fn is_best(demands: [Demand], holders: [Size?]) -> Bool {
   }
 }
 
+// If a demand is unfilled, all its candidates are held by it or by earlier demands.
+pub spec fn is_in_turn(demands: [Demand], holders: [Size?]) -> Bool {
+  every rank, demand in demands {
+    held(holders, rank) == demand.spots or every airing in demand.candidates {
+      airing < holders.size and holders[airing] is some(holder) and holder <= rank
+    }
+  }
+}
+
 pub fn check(demands: [Demand], holders: [Size?]) -> Bool {
   claim if result { is_allowed(demands, holders) and is_best(demands, holders) }
+  claim if result { is_in_turn(demands, holders) }
 
   if not check_allowed(demands, holders) { return false }
   wanted_by = trace_wants(demands, holders)

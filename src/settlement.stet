@@ -1,8 +1,14 @@
 // Settles one station's bill: what each airing earns, and what each order is still owed.
 
+part strictness
+
 import ./campaign { Airing, Audience, Cents, Order, Release, SpotCount, Station }
-import ./guarantees { are_justified, earns_something, is_as_ordered }
+import ./guarantees {
+  are_justified, billed_spots, could_fill, count_filled, earns_something, gave_up_nothing,
+  is_as_ordered, is_stricter,
+}
 import ./pairing { Demand }
+import ./priority { held }
 import ./replacements { Objection }
 import ./screening { Fault }
 
@@ -50,13 +56,29 @@ pub fn settle(station: Station, release: Release) -> Statement {
     }
   }
 
+  // An order gives way to a more flexible one only once it has the spots that were billed.
+  claim every index, order in station.orders {
+    count_filled(result.lines, index) >= billed_spots(order, station, release)
+      or gave_up_nothing(order, result.lines, station, release)
+  }
+
   var lines = List.filled_by(station.airings.size, index => {
     split_bill(station.airings[index], screen(station, index, release))
   })
 
+  prove is_screened(lines, station, release)
   fill_orders(station, edit lines)
   var deliveries = List<Delivery>()
-  for order in 0..station.orders.size { deliveries.push(make_good(station, order, edit lines)) }
+  spec paired = lines
+  for order in 0..station.orders.size {
+    invariant keeps_fills(paired, lines)
+
+    deliveries.push(make_good(station, order, edit lines))
+  }
+
+  prove every order in 0..station.orders.size {
+    count_filled(lines, order) >= count_filled(paired, order)
+  }
 
   proof guarantees.totals_add_up(lines, station.airings)
   Statement { lines, deliveries }
@@ -69,6 +91,14 @@ fn split_bill(airing: Airing, verdict: Verdict, earned: Cents = 0) -> Line {
 
 // The verdict that an airing gets unless an order turns out to need it.
 fn screen(station: Station, index: Size, release: Release) -> Verdict {
+  claim result is not :fills(_)
+  claim if screening.is_in_time_order(station.airings) {
+    every order in station.orders {
+      could_fill(index, order, station, release)
+        == (result is :surplus and is_as_ordered(station.airings[index], order, station.day_starts))
+    }
+  }
+
   airing = station.airings[index]
   if screening.find_fault(station, index, release) is some(fault) { return :faulty(fault) }
 
@@ -90,6 +120,12 @@ fn screen(station: Station, index: Size, release: Release) -> Verdict {
 fn flexibility(order: Order) -> (Int, Int) { (order.window.airtime(), order.trailers.size) }
 
 fn candidates_for(order: Order, station: Station, lines: [Line]) -> List<Size> {
+  claim result == range_list(0, station.airings.size)
+    .filter(index => is_candidate(index, order, station, lines))
+  claim every index in 0..station.airings.size {
+    if is_candidate(index, order, station, lines) { result.has(index) }
+  }
+
   claim every index in result {
     index < lines.size
       and index < station.airings.size
@@ -108,8 +144,18 @@ fn candidates_for(order: Order, station: Station, lines: [Line]) -> List<Size> {
 }
 
 fn fill_orders(station: Station, edit lines: List<Line>) {
+  require lines.size == station.airings.size
   claim every release: Release {
     if are_justified(old lines, station, release) { are_justified(lines, station, release) }
+  }
+
+  claim every release: Release {
+    if is_screened(old lines, station, release) {
+      every index, order in station.orders {
+        count_filled(lines, index) >= billed_spots(order, station, release)
+          or gave_up_nothing(order, lines, station, release)
+      }
+    }
   }
 
   turns = turns_of(station, lines)
@@ -124,9 +170,27 @@ fn fill_orders(station: Station, edit lines: List<Line>) {
 
   holders = pairing.pair(demands, station.airings.map(airing => airing.billed))
   for index, holder in holders {
+    invariant are_filled_by(lines, holders[..index], turns)
+
     rank = holder else continue
     order = turns[rank].order
     lines[index] = split_bill(station.airings[index], :fills(order), station.orders[order].rate)
+  }
+
+  prove every rank, turn in turns {
+    every index in 0..lines.size {
+      if held(holders, rank) != turn.spots
+          and is_candidate(index, station.orders[turn.order], station, old lines) {
+        holders.get(index) is some(some(holder)) and holder <= rank
+      }
+    }
+  }
+
+  prove every order in 0..station.orders.size {
+    count_filled(lines, order) >= kept_spots(turns, order)
+      or has_unfilled_turn(holders, turns, order)
+  } by {
+    finds_unfilled_turn(lines, holders, turns, order)
   }
 }
 
@@ -137,8 +201,25 @@ type Turn { order: Size, spots: SpotCount, cover: Int, waits: Bool = false }
 // But spots that replacements cover in full wait until last, as far as the bill suggests that they
 // were missed.
 fn turns_of(station: Station, lines: [Line]) -> List<Turn> {
+  claim are_ranked(result, station.orders)
+  claim every release: Release {
+    if is_screened(lines, station, release) {
+      every index, order in station.orders {
+        kept_spots(result, index) >= billed_spots(order, station, release)
+      }
+    }
+  }
+
   var turns = List<Turn>()
   for index, order in station.orders {
+    invariant every release: Release {
+      if is_screened(lines, station, release) {
+        every done in 0..index {
+          kept_spots(turns, done) >= billed_spots(station.orders[done], station, release)
+        }
+      }
+    }
+
     offered =
       offers_for(index, lines).sum(offer => min(station.airings[offer].audience, order.audience))
     covered = min(offered / order.audience, order.spots)
@@ -170,6 +251,12 @@ fn turns_of(station: Station, lines: [Line]) -> List<Turn> {
 
 // An order's spots, less the airings that could fill it and are billed at its rate or more.
 fn unbilled_spots(order: Order, station: Station, lines: [Line]) -> Size {
+  claim every release: Release {
+    if is_screened(lines, station, release) and station.orders.has(order) {
+      result == order.spots - billed_spots(order, station, release)
+    }
+  }
+
   billed = candidates_for(order, station, lines)
     .count(index => station.airings[index].billed >= order.rate)
   max(order.spots - billed, 0)
@@ -190,6 +277,7 @@ fn offers_for(order_index: Size, lines: [Line]) -> List<Size> {
 }
 
 fn make_good(station: Station, order_index: Size, edit lines: List<Line>) -> Delivery {
+  claim keeps_fills(old lines, lines)
   claim every release: Release {
     if are_justified(old lines, station, release) { are_justified(lines, station, release) }
   }

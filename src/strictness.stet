@@ -1,0 +1,96 @@
+// Why an order gives way to a more flexible one only once it has the spots that were billed.
+
+part of settlement
+
+spec fn is_candidate(index: Int, order: Order, station: Station, lines: [Line]) -> Bool {
+  lines.get(index) is some(line)
+    and line.verdict is :surplus
+    and station.airings.get(index) is some(airing)
+    and is_as_ordered(airing, order, station.day_starts)
+}
+
+// An order's candidates are just the airings that could fill it.
+spec fn is_screened(lines: [Line], station: Station, release: Release) -> Bool {
+  lines.size == station.airings.size and every order in station.orders {
+    every index in 0..lines.size {
+      is_candidate(index, order, station, lines) == could_fill(index, order, station, release)
+    }
+  }
+}
+
+// How many of an order's spots don't wait.
+spec fn kept_spots(turns: [Turn], order: Int) -> Int {
+  turns.sum(turn => if turn.order == order and not turn.waits { turn.spots } else { 0 })
+}
+
+// A turn that doesn't wait comes before those of more flexible orders.
+spec fn are_ranked(turns: [Turn], orders: [Order]) -> Bool {
+  (every turn in turns { turn.order < orders.size }) and every later, turn in turns {
+    turn.waits or every earlier in 0..later {
+      not is_stricter(orders[turn.order], orders[turns[earlier].order])
+    }
+  }
+}
+
+// Each airing that a turn holds fills that turn's order.
+spec fn are_filled_by(lines: [Line], holders: [Size?], turns: [Turn]) -> Bool {
+  holders.size <= lines.size and every index, holder in holders {
+    if holder is some(rank) {
+      rank < turns.size and lines[index].verdict == :fills(turns[rank].order)
+    }
+  }
+}
+
+spec fn has_unfilled_turn(holders: [Size?], turns: [Turn], order: Int) -> Bool {
+  any rank, turn in turns {
+    turn.order == order and not turn.waits and held(holders, rank) != turn.spots
+  }
+}
+
+// Counts the airings held by those of an order's turns that come before `end`.
+spec fn held_by_order(holders: [Size?], turns: [Turn], order: Int, end: Int) -> Int {
+  holders.count(
+    holder => holder is some(rank)
+      and rank < end
+      and rank < turns.size
+      and turns[rank].order == order
+  )
+}
+
+proof fn one_more_turn(holders: [Size?], turns: [Turn], order: Int, end: Int) {
+  require 0 <= end < turns.size
+  claim held_by_order(holders, turns, order, end + 1)
+    == held_by_order(holders, turns, order, end)
+      + if turns[end].order == order { held(holders, end) } else { 0 }
+}
+
+proof fn full_turns_add_up(holders: [Size?], turns: [Turn], order: Int, end: Int) {
+  require 0 <= end <= turns.size
+  require not has_unfilled_turn(holders, turns, order)
+
+  claim held_by_order(holders, turns, order, end) >= kept_spots(turns[..end], order)
+
+  if end > 0 {
+    full_turns_add_up(holders, turns, order, end - 1)
+    one_more_turn(holders, turns, order, end - 1)
+  }
+}
+
+// If an order has fewer airings than spots that don't wait, a turn of those is unfilled.
+proof fn finds_unfilled_turn(lines: [Line], holders: [Size?], turns: [Turn], order: Int) {
+  require lines.size == holders.size, are_filled_by(lines, holders, turns)
+  claim count_filled(lines, order) >= kept_spots(turns, order)
+    or has_unfilled_turn(holders, turns, order)
+
+  if not has_unfilled_turn(holders, turns, order) {
+    full_turns_add_up(holders, turns, order, turns.size)
+    prove count_filled(lines, order) >= held_by_order(holders, turns, order, turns.size)
+  }
+}
+
+// An airing that filled an order still does.
+spec fn keeps_fills(before: [Line], after: [Line]) -> Bool {
+  after.size == before.size and every index, line in before {
+    if line.verdict is :fills(_) { after[index].verdict == line.verdict }
+  }
+}
