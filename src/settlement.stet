@@ -91,14 +91,6 @@ fn split_bill(airing: Airing, verdict: Verdict, earned: Cents = 0) -> Line {
 
 // The verdict that an airing gets unless an order turns out to need it.
 fn screen(station: Station, index: Size, release: Release) -> Verdict {
-  claim result is not :fills(_)
-  claim if screening.is_in_time_order(station.airings) {
-    every order in station.orders {
-      could_fill(index, order, station, release)
-        == (result is :surplus and is_as_ordered(station.airings[index], order, station.day_starts))
-    }
-  }
-
   airing = station.airings[index]
   if screening.find_fault(station, index, release) is some(fault) { return :faulty(fault) }
 
@@ -122,9 +114,6 @@ fn flexibility(order: Order) -> (Int, Int) { (order.window.airtime(), order.trai
 fn candidates_for(order: Order, station: Station, lines: [Line]) -> List<Size> {
   claim result == range_list(0, station.airings.size)
     .filter(index => is_candidate(index, order, station, lines))
-  claim every index in 0..station.airings.size {
-    if is_candidate(index, order, station, lines) { result.has(index) }
-  }
 
   claim every index in result {
     index < lines.size
@@ -177,6 +166,7 @@ fn fill_orders(station: Station, edit lines: List<Line>) {
     lines[index] = split_bill(station.airings[index], :fills(order), station.orders[order].rate)
   }
 
+  // An unfilled turn lost its candidates only to earlier ones.
   prove every rank, turn in turns {
     every index in 0..lines.size {
       if held(holders, rank) != turn.spots

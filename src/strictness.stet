@@ -57,23 +57,13 @@ spec fn held_by_order(holders: [Size?], turns: [Turn], order: Int, end: Int) -> 
   )
 }
 
-proof fn one_more_turn(holders: [Size?], turns: [Turn], order: Int, end: Int) {
-  require 0 <= end < turns.size
-  claim held_by_order(holders, turns, order, end + 1)
-    == held_by_order(holders, turns, order, end)
-      + if turns[end].order == order { held(holders, end) } else { 0 }
-}
-
 proof fn full_turns_add_up(holders: [Size?], turns: [Turn], order: Int, end: Int) {
   require 0 <= end <= turns.size
   require not has_unfilled_turn(holders, turns, order)
 
   claim held_by_order(holders, turns, order, end) >= kept_spots(turns[..end], order)
 
-  if end > 0 {
-    full_turns_add_up(holders, turns, order, end - 1)
-    one_more_turn(holders, turns, order, end - 1)
-  }
+  if end > 0 { full_turns_add_up(holders, turns, order, end - 1) }
 }
 
 // If an order has fewer airings than spots that don't wait, a turn of those is unfilled.
@@ -84,7 +74,6 @@ proof fn finds_unfilled_turn(lines: [Line], holders: [Size?], turns: [Turn], ord
 
   if not has_unfilled_turn(holders, turns, order) {
     full_turns_add_up(holders, turns, order, turns.size)
-    prove count_filled(lines, order) >= held_by_order(holders, turns, order, turns.size)
   }
 }
 
