@@ -56,11 +56,55 @@ pub spec fn earns_something(line: Line) -> Bool {
   line.payable > 0 or line.verdict is :fills(_) | :makes_good(_, _)
 }
 
+// The claims' own measure of a window. It mustn't call Window.airtime, which the ranking uses, or a
+// slip there would change both.
+spec fn open_seconds(window: Window) -> Int {
+  (window.last_day + 1 - window.first_day) * (window.to - window.from)
+}
+
+// Counts, one by one, the seconds from `start` up to `end` at which a spot could start.
+spec fn count_within(start: Int, end: Int, window: Window, day_starts: DayStart) -> Int {
+  range_list(start, end).count(at => is_within(at, window, day_starts))
+}
+
+// That measure is the number of seconds on the window's days at which a spot could start.
+pub proof fn open_seconds_are_counted(window: Window, day_starts: DayStart) {
+  spec start = window.first_day * whole_day + day_starts
+  spec end = (window.last_day + 1) * whole_day + day_starts
+  claim open_seconds(window) == count_within(start, end, window, day_starts)
+
+  counted_so_far(window, day_starts, window.last_day - window.first_day, whole_day)
+}
+
+proof fn counted_so_far(window: Window, day_starts: DayStart, days: Int, seconds: Int) {
+  require 0 <= days <= window.last_day - window.first_day, 0 <= seconds <= whole_day
+  decreases (days, seconds)
+
+  spec start = window.first_day * whole_day + day_starts
+  claim count_within(start, start + days * whole_day + seconds, window, day_starts)
+    == days * (window.to - window.from) + max(min(seconds, window.to) - window.from, 0)
+
+  if seconds > 0 {
+    counted_so_far(window, day_starts, days, seconds - 1)
+  } else if days > 0 {
+    counted_so_far(window, day_starts, days - 1, whole_day)
+  }
+}
+
 // It has less airtime, or as much and fewer trailers.
 pub spec fn is_stricter(order: Order, other: Order) -> Bool {
-  order.window.airtime() < other.window.airtime()
-    or (order.window.airtime() == other.window.airtime()
+  open_seconds(order.window) < open_seconds(other.window)
+    or (open_seconds(order.window) == open_seconds(other.window)
       and order.trailers.size < other.trailers.size)
+}
+
+// An order whose window is only a part of another's is always the stricter of the two.
+pub proof fn narrower_is_stricter(order: Order, other: Order) {
+  require other.window.first_day <= order.window.first_day
+  require order.window.last_day <= other.window.last_day
+  require other.window.from <= order.window.from, order.window.to <= other.window.to
+  require order.window != other.window
+  claim is_stricter(order, other)
 }
 
 // It's an ordinary airing that fits the order, and isn't expired or too soon.
