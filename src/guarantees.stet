@@ -2,7 +2,8 @@
 
 import ./broadcast { DayStart, Window, whole_day }
 import ./campaign { Airing, Order, Release, Station }
-import ./screening { is_in_date, is_in_time_order, is_spaced }
+import ./replacements { can_replace, is_grounded }
+import ./screening { has_fault, is_in_date, is_in_time_order, is_spaced }
 import ./settlement { Line }
 
 // The time is between the window's opening and its close on one of its days.
@@ -18,8 +19,14 @@ pub spec fn is_as_ordered(airing: Airing, order: Order, day_starts: DayStart) ->
     and order.trailers.has(airing.trailer)
 }
 
-spec fn can_replace(airing: Airing, order: Order, release: Release) -> Bool {
-  airing.replaces == order.id and airing.at < release.opening and airing.seconds == order.seconds
+spec fn fits_some_order(airing: Airing, station: Station) -> Bool {
+  any order in station.orders { is_as_ordered(airing, order, station.day_starts) }
+}
+
+// The order that a replacement names. input.stet refuses two orders with the same id.
+pub spec fn named_order(airing: Airing, station: Station) -> Int? {
+  id = airing.replaces else return none
+  station.orders.find_where(order => order.id == id)
 }
 
 // What has to be true of an airing for it to have this line.
@@ -30,20 +37,34 @@ pub spec fn is_justified(line: Line, index: Int, station: Station, release: Rele
 
   line.payable + line.disputed == airing.billed and match line.verdict {
     :fills(filled) => is_clear
+      and airing.replaces is none
       and station.orders.get(filled) is some(order)
       and is_as_ordered(airing, order, station.day_starts)
       and line.payable == min(airing.billed, order.rate)
     :makes_good(missed, audience) => is_clear
       and station.orders.get(missed) is some(order)
-      and can_replace(airing, order, release)
+      and named_order(airing, station) == missed
+      and can_replace(airing, order, station.day_starts, release)
       and line.payable <= order.rate
-      and audience <= min(airing.audience, order.audience)
+      and 0 < audience <= min(airing.audience, order.audience)
     :not_needed(named) => is_clear
       and station.orders.get(named) is some(order)
-      and can_replace(airing, order, release)
+      and named_order(airing, station) == named
+      and can_replace(airing, order, station.day_starts, release)
       and line.payable == 0
-    :surplus => is_clear and line.payable == 0
-    :faulty(_) | :unordered | :replaces_nothing | :refused(_) => line.payable == 0
+    :surplus => is_clear
+      and airing.replaces is none
+      and fits_some_order(airing, station)
+      and line.payable == 0
+    :unordered =>
+      airing.replaces is none and not fits_some_order(airing, station) and line.payable == 0
+    :faulty(fault) => has_fault(fault, station, index, release) and line.payable == 0
+    :replaces_nothing =>
+      airing.replaces is not none and named_order(airing, station) is none and line.payable == 0
+    :refused(objection) => named_order(airing, station) is some(named)
+      and station.orders.get(named) is some(order)
+      and is_grounded(objection, airing, order, station.day_starts, release)
+      and line.payable == 0
   }
 }
 

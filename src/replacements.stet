@@ -2,8 +2,48 @@
 
 import ./broadcast { DayStart }
 import ./campaign { Airing, Audience, Cents, Order, Release }
+import ./screening { is_valid_at }
 
 pub type Objection = after_opening | wrong_length | wrong_trailer | no_audience
+
+// It's one of the order's trailers, or the last valid day of each of those had ended.
+spec fn has_allowed_trailer(
+  airing: Airing,
+  order: Order,
+  day_starts: DayStart,
+  release: Release,
+) -> Bool {
+  order.trailers.has(airing.trailer)
+    or every trailer in order.trailers { not is_valid_at(trailer, airing.at, day_starts, release) }
+}
+
+pub spec fn can_replace(
+  airing: Airing,
+  order: Order,
+  day_starts: DayStart,
+  release: Release,
+) -> Bool {
+  airing.at < release.opening
+    and airing.seconds == order.seconds
+    and has_allowed_trailer(airing, order, day_starts, release)
+    and airing.audience > 0
+}
+
+// What the objection says of the airing is true.
+pub spec fn is_grounded(
+  objection: Objection,
+  airing: Airing,
+  order: Order,
+  day_starts: DayStart,
+  release: Release,
+) -> Bool {
+  match objection {
+    :after_opening => airing.at >= release.opening
+    :wrong_length => airing.seconds != order.seconds
+    :wrong_trailer => not has_allowed_trailer(airing, order, day_starts, release)
+    :no_audience => airing.audience == 0
+  }
+}
 
 // Why an airing can't stand in for one of this order's spots. It needn't be in the order's window.
 pub fn find_objection(
@@ -12,9 +52,8 @@ pub fn find_objection(
   day_starts: DayStart,
   release: Release,
 ) -> Objection? {
-  claim if result is none {
-    airing.at < release.opening and airing.seconds == order.seconds
-  }
+  claim (result is none) == can_replace(airing, order, day_starts, release)
+  claim if result is some(objection) { is_grounded(objection, airing, order, day_starts, release) }
 
   if airing.at >= release.opening { return :after_opening }
   if airing.seconds != order.seconds { return :wrong_length }

@@ -30,6 +30,12 @@ test "another trailer will do only once the ordered ones have expired" {
   expect objection(Airing { ..offer(1), at: samples.at(10, "06:00") }, teaser) is none
 }
 
+test "another trailer won't do while any one of the ordered ones is valid" {
+  either = Order { ..prime(), trailers: each(["teaser", "final"], ["final", "teaser"]) }
+  other = Airing { ..offer(1), at: samples.at(11, "12:00"), trailer: "reviews" }
+  expect objection(other, either) == :wrong_trailer
+}
+
 test "a smaller audience earns its share, rounded down" {
   expect awards(prime(), 1, [offer(6_000)]) == [(6_000, 600_00)]
   expect awards(Order { ..prime(), audience: 3 }, 1, [offer(2)]) == [(2, 666_66)]

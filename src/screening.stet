@@ -9,9 +9,13 @@ import ./campaign { Airing, Release, Station }
 pub type Fault = unknown_trailer | expired | too_close
 
 // The trailer is one of ours, and the broadcast day after its last valid one hadn't begun.
+pub spec fn is_valid_at(trailer: Str, at: Int, day_starts: DayStart, release: Release) -> Bool {
+  release.last_valid_days.get(trailer) is some(last_day)
+    and at < (last_day + 1) * whole_day + day_starts
+}
+
 pub spec fn is_in_date(airing: Airing, day_starts: DayStart, release: Release) -> Bool {
-  release.last_valid_days.get(airing.trailer) is some(last_day)
-    and airing.at < (last_day + 1) * whole_day + day_starts
+  is_valid_at(airing.trailer, airing.at, day_starts, release)
 }
 
 pub spec fn is_in_time_order(airings: [Airing]) -> Bool {
@@ -36,9 +40,21 @@ pub spec fn is_spaced(station: Station, index: Int) -> Bool {
   }
 }
 
+// The airing at this index really has the fault.
+pub spec fn has_fault(fault: Fault, station: Station, index: Int, release: Release) -> Bool {
+  airing = station.airings.get(index) else return false
+  is_ours = release.last_valid_days.has(airing.trailer)
+  match fault {
+    :unknown_trailer => not is_ours
+    :expired => is_ours and not is_in_date(airing, station.day_starts, release)
+    :too_close => not is_spaced(station, index)
+  }
+}
+
 // The station's airings have to be in time order.
 pub fn find_fault(station: Station, index: Size, release: Release) -> Fault? {
   require index < station.airings.size
+  claim if result is some(fault) { has_fault(fault, station, index, release) }
   claim if result is none {
     is_in_date(station.airings[index], station.day_starts, release)
   }
