@@ -150,6 +150,18 @@ pub spec fn count_filled(lines: [Line], order: Int) -> Int {
   lines.count(line => line.verdict is :fills(filled) and filled == order)
 }
 
+// Each airing that could fill the order fills some order.
+pub spec fn leaves_nothing_over(
+  order: Order,
+  lines: [Line],
+  station: Station,
+  release: Release,
+) -> Bool {
+  every index, line in lines {
+    if could_fill(index, order, station, release) { line.verdict is :fills(_) }
+  }
+}
+
 // Each airing that could fill the order fills one that's at least as strict.
 pub spec fn gave_up_nothing(
   order: Order,

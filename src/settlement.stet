@@ -5,7 +5,7 @@ part strictness
 import ./campaign { Airing, Audience, Cents, Order, Release, SpotCount, Station }
 import ./guarantees {
   are_justified, billed_spots, could_fill, count_filled, earns_something, gave_up_nothing,
-  is_as_ordered, is_stricter,
+  is_as_ordered, is_stricter, leaves_nothing_over,
 }
 import ./pairing { Demand }
 import ./priority { held }
@@ -56,6 +56,13 @@ pub fn settle(station: Station, release: Release) -> Statement {
     }
   }
 
+  // No order gets more spots than we bought, and none is short of a spot that's left over.
+  claim every index, order in station.orders { count_filled(result.lines, index) <= order.spots }
+  claim every index, order in station.orders {
+    count_filled(result.lines, index) == order.spots
+      or leaves_nothing_over(order, result.lines, station, release)
+  }
+
   // An order gives way to a more flexible one only once it has the spots that were billed.
   claim every index, order in station.orders {
     count_filled(result.lines, index) >= billed_spots(order, station, release)
@@ -77,7 +84,7 @@ pub fn settle(station: Station, release: Release) -> Statement {
   }
 
   prove every order in 0..station.orders.size {
-    count_filled(lines, order) >= count_filled(paired, order)
+    count_filled(lines, order) == count_filled(paired, order)
   }
 
   proof guarantees.totals_add_up(lines, station.airings)
@@ -134,6 +141,17 @@ fn candidates_for(order: Order, station: Station, lines: [Line]) -> List<Size> {
 
 fn fill_orders(station: Station, edit lines: List<Line>) {
   require lines.size == station.airings.size
+  proved require every line in lines { not earns_something(line) }
+  claim every index, order in station.orders { count_filled(lines, index) <= order.spots }
+  claim every release: Release {
+    if is_screened(old lines, station, release) {
+      every index, order in station.orders {
+        count_filled(lines, index) == order.spots
+          or leaves_nothing_over(order, lines, station, release)
+      }
+    }
+  }
+
   claim every release: Release {
     if are_justified(old lines, station, release) { are_justified(lines, station, release) }
   }
@@ -177,10 +195,14 @@ fn fill_orders(station: Station, edit lines: List<Line>) {
   }
 
   prove every order in 0..station.orders.size {
-    count_filled(lines, order) >= kept_spots(turns, order)
-      or has_unfilled_turn(holders, turns, order)
+    count_filled(lines, order) <= all_spots(turns, order)
+      and (count_filled(lines, order) == all_spots(turns, order)
+        or any rank, turn in turns { turn.order == order and held(holders, rank) != turn.spots })
+      and (count_filled(lines, order) >= kept_spots(turns, order)
+        or has_unfilled_turn(holders, turns, order))
   } by {
-    finds_unfilled_turn(lines, holders, turns, order)
+    fills_are_held(lines, holders, turns, order)
+    turns_add_up(holders, turns, order, turns.size)
   }
 }
 
@@ -192,6 +214,7 @@ type Turn { order: Size, spots: SpotCount, cover: Int, waits: Bool = false }
 // were missed.
 fn turns_of(station: Station, lines: [Line]) -> List<Turn> {
   claim are_ranked(result, station.orders)
+  claim every index, order in station.orders { all_spots(result, index) == order.spots }
   claim every release: Release {
     if is_screened(lines, station, release) {
       every index, order in station.orders {
@@ -202,6 +225,10 @@ fn turns_of(station: Station, lines: [Line]) -> List<Turn> {
 
   var turns = List<Turn>()
   for index, order in station.orders {
+    invariant every other in 0..station.orders.size {
+      all_spots(turns, other) == if other < index { station.orders[other].spots } else { 0 }
+    }
+
     invariant every release: Release {
       if is_screened(lines, station, release) {
         every done in 0..index {

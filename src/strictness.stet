@@ -18,6 +18,10 @@ spec fn is_screened(lines: [Line], station: Station, release: Release) -> Bool {
   }
 }
 
+spec fn all_spots(turns: [Turn], order: Int) -> Int {
+  turns.sum(turn => if turn.order == order { turn.spots } else { 0 })
+}
+
 // How many of an order's spots don't wait.
 spec fn kept_spots(turns: [Turn], order: Int) -> Int {
   turns.sum(turn => if turn.order == order and not turn.waits { turn.spots } else { 0 })
@@ -32,11 +36,13 @@ spec fn are_ranked(turns: [Turn], orders: [Order]) -> Bool {
   }
 }
 
-// Each airing that a turn holds fills that turn's order.
+// Each airing that a turn holds fills that turn's order, and the others fill none.
 spec fn are_filled_by(lines: [Line], holders: [Size?], turns: [Turn]) -> Bool {
-  holders.size <= lines.size and every index, holder in holders {
-    if holder is some(rank) {
-      rank < turns.size and lines[index].verdict == :fills(turns[rank].order)
+  holders.size <= lines.size and every index, line in lines {
+    if holders.get(index) is some(some(rank)) {
+      rank < turns.size and line.verdict == :fills(turns[rank].order)
+    } else {
+      line.verdict is not :fills(_)
     }
   }
 }
@@ -57,29 +63,30 @@ spec fn held_by_order(holders: [Size?], turns: [Turn], order: Int, end: Int) -> 
   )
 }
 
-proof fn full_turns_add_up(holders: [Size?], turns: [Turn], order: Int, end: Int) {
+// An order has at most its turns' spots, and has fewer only if one of them is unfilled.
+proof fn turns_add_up(holders: [Size?], turns: [Turn], order: Int, end: Int) {
   require 0 <= end <= turns.size
-  require not has_unfilled_turn(holders, turns, order)
+  require every rank, turn in turns { held(holders, rank) <= turn.spots }
 
-  claim held_by_order(holders, turns, order, end) >= kept_spots(turns[..end], order)
+  spec count = held_by_order(holders, turns, order, end)
+  claim count <= all_spots(turns[..end], order)
+  claim count == all_spots(turns[..end], order)
+    or any rank, turn in turns { turn.order == order and held(holders, rank) != turn.spots }
+  claim count >= kept_spots(turns[..end], order) or has_unfilled_turn(holders, turns, order)
 
-  if end > 0 { full_turns_add_up(holders, turns, order, end - 1) }
+  if end > 0 { turns_add_up(holders, turns, order, end - 1) }
 }
 
-// If an order has fewer airings than spots that don't wait, a turn of those is unfilled.
-proof fn finds_unfilled_turn(lines: [Line], holders: [Size?], turns: [Turn], order: Int) {
+proof fn fills_are_held(lines: [Line], holders: [Size?], turns: [Turn], order: Int) {
   require lines.size == holders.size, are_filled_by(lines, holders, turns)
-  claim count_filled(lines, order) >= kept_spots(turns, order)
-    or has_unfilled_turn(holders, turns, order)
-
-  if not has_unfilled_turn(holders, turns, order) {
-    full_turns_add_up(holders, turns, order, turns.size)
-  }
+  claim count_filled(lines, order) == held_by_order(holders, turns, order, turns.size)
 }
 
-// An airing that filled an order still does.
+// The same airings fill the same orders.
 spec fn keeps_fills(before: [Line], after: [Line]) -> Bool {
   after.size == before.size and every index, line in before {
-    if line.verdict is :fills(_) { after[index].verdict == line.verdict }
+    if line.verdict is :fills(_) or after[index].verdict is :fills(_) {
+      after[index].verdict == line.verdict
+    }
   }
 }
