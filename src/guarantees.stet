@@ -4,7 +4,7 @@ import ./broadcast { DayStart, Window, whole_day }
 import ./campaign { Airing, Order, Release, Station }
 import ./replacements { can_replace, is_grounded }
 import ./screening { has_fault, is_in_date, is_in_time_order, is_spaced }
-import ./settlement { Line }
+import ./settlement { Delivery, Line }
 
 // The time is between the window's opening and its close on one of its days.
 spec fn is_within(at: Int, window: Window, day_starts: DayStart) -> Bool {
@@ -176,6 +176,29 @@ pub spec fn gave_up_nothing(
         and not is_stricter(order, other)
     }
   }
+}
+
+// The audience aired, made up and owed is what was ordered, and none of it is negative.
+pub spec fn adds_up(delivery: Delivery, order: Order) -> Bool {
+  delivery.aired >= 0
+    and delivery.made_up >= 0
+    and delivery.owed >= 0
+    and delivery.aired * order.audience + delivery.made_up + delivery.owed
+      == order.spots * order.audience
+}
+
+pub spec fn audience_made_up(lines: [Line], order: Int) -> Int {
+  lines.sum(line => match line.verdict {
+    :makes_good(missed, audience) if missed == order => audience
+    else => 0
+  })
+}
+
+pub spec fn paid_for_replacements(lines: [Line], order: Int) -> Int {
+  lines.sum(line => match line.verdict {
+    :makes_good(missed, _) if missed == order => line.payable
+    else => 0
+  })
 }
 
 pub proof fn totals_add_up(lines: [Line], airings: [Airing]) {

@@ -1,11 +1,11 @@
 // Settles one station's bill: what each airing earns, and what each order is still owed.
 
-part strictness
+part deliveries, strictness
 
 import ./campaign { Airing, Audience, Cents, Order, Release, SpotCount, Station }
 import ./guarantees {
-  are_justified, billed_spots, could_fill, count_filled, earns_something, gave_up_nothing,
-  is_as_ordered, is_stricter, leaves_nothing_over,
+  adds_up, are_justified, audience_made_up, paid_for_replacements, billed_spots, could_fill,
+  count_filled, earns_something, gave_up_nothing, is_as_ordered, is_stricter, leaves_nothing_over,
 }
 import ./pairing { Demand }
 import ./priority { held }
@@ -69,6 +69,20 @@ pub fn settle(station: Station, release: Release) -> Statement {
       or gave_up_nothing(order, result.lines, station, release)
   }
 
+  // Each order's audience is aired, made up or owed, just as the lines say.
+  claim result.deliveries.size == station.orders.size
+  claim every index, order in station.orders { adds_up(result.deliveries[index], order) }
+  claim every index, delivery in result.deliveries {
+    delivery.aired == count_filled(result.lines, index)
+      and delivery.made_up == audience_made_up(result.lines, index)
+  }
+
+  // An order's replacements together cost no more per viewer than the order.
+  claim every index, order in station.orders {
+    paid_for_replacements(result.lines, index) * order.audience
+      <= order.rate * audience_made_up(result.lines, index)
+  }
+
   var lines = List.filled_by(station.airings.size, index => {
     split_bill(station.airings[index], screen(station, index, release))
   })
@@ -79,8 +93,17 @@ pub fn settle(station: Station, release: Release) -> Statement {
   spec paired = lines
   for order in 0..station.orders.size {
     invariant keeps_fills(paired, lines)
+    invariant deliveries.size == order
+    invariant is_unsettled_from(order, lines)
+    invariant every done, delivery in deliveries {
+      is_delivered(delivery, done, station.orders[done], lines)
+    }
 
+    spec before = lines
     deliveries.push(make_good(station, order, edit lines))
+    prove every done in 0..order { has_same_totals(before, lines, done) } by {
+      leaves_others_alone(before, lines, order, done)
+    }
   }
 
   prove every order in 0..station.orders.size {
@@ -142,6 +165,7 @@ fn candidates_for(order: Order, station: Station, lines: [Line]) -> List<Size> {
 fn fill_orders(station: Station, edit lines: List<Line>) {
   require lines.size == station.airings.size
   proved require every line in lines { not earns_something(line) }
+  claim is_unsettled_from(0, lines)
   claim every index, order in station.orders { count_filled(lines, index) <= order.spots }
   claim every release: Release {
     if is_screened(old lines, station, release) {
@@ -281,6 +305,7 @@ fn unbilled_spots(order: Order, station: Station, lines: [Line]) -> Size {
 
 // The indexes of the sound replacements for an order that haven't been used.
 fn offers_for(order_index: Size, lines: [Line]) -> List<Size> {
+  claim result.all_distinct(index => index)
   claim every index in result {
     index < lines.size and lines[index].verdict == :not_needed(order_index)
   }
@@ -294,7 +319,9 @@ fn offers_for(order_index: Size, lines: [Line]) -> List<Size> {
 }
 
 fn make_good(station: Station, order_index: Size, edit lines: List<Line>) -> Delivery {
-  claim keeps_fills(old lines, lines)
+  proved require is_unsettled_from(order_index, lines)
+  claim uses_only_offers(old lines, lines, order_index)
+  claim is_delivered(result, order_index, station.orders[order_index], lines)
   claim every release: Release {
     if are_justified(old lines, station, release) { are_justified(lines, station, release) }
   }
@@ -308,6 +335,16 @@ fn make_good(station: Station, order_index: Size, edit lines: List<Line>) -> Del
     .sorted_by(index => (-station.airings[index].billed, -station.airings[index].audience))
   awards = replacements.award(order, missed, offers.map(index => station.airings[index]))
   for position, index in offers {
+    invariant uses_only_offers(old lines, lines, order_index)
+    invariant every later in position..offers.size {
+      lines[offers[later]].verdict == :not_needed(order_index)
+    }
+
+    invariant audience_made_up(lines, order_index)
+      == awards[..position].sum(award => award.audience)
+    invariant paid_for_replacements(lines, order_index)
+      == awards[..position].sum(award => award.payable)
+
     award = awards[position]
     if award.audience == 0 { continue }
     lines[index] =
