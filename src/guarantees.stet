@@ -187,6 +187,32 @@ pub spec fn adds_up(delivery: Delivery, order: Order) -> Bool {
       == order.spots * order.audience
 }
 
+// It's a sound replacement for the order with this index, and isn't expired or too soon.
+pub spec fn could_make_good(
+  index: Int,
+  order_index: Int,
+  station: Station,
+  release: Release,
+) -> Bool {
+  station.airings.get(index) is some(airing)
+    and station.orders.get(order_index) is some(order)
+    and named_order(airing, station) == order_index
+    and can_replace(airing, order, station.day_starts, release)
+    and is_in_date(airing, station.day_starts, release)
+    and is_spaced(station, index)
+}
+
+// The audience of an order's sound replacements, where each counts for at most one spot's.
+pub spec fn offered_audience(order_index: Int, station: Station, release: Release) -> Int {
+  range_list(0, station.airings.size).sum(index => {
+    if could_make_good(index, order_index, station, release) {
+      min(station.airings[index].audience, station.orders[order_index].audience)
+    } else {
+      0
+    }
+  })
+}
+
 pub spec fn audience_made_up(lines: [Line], order: Int) -> Int {
   lines.sum(line => match line.verdict {
     :makes_good(missed, audience) if missed == order => audience

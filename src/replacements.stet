@@ -87,6 +87,12 @@ pub fn award(order: Order, missed: Size, offers: [Airing]) -> List<Award> {
   claim result.sum(given => given.audience)
     == min(missed * order.audience, offers.sum(offer => min(offer.audience, order.audience)))
 
+  // An offer that has an audience is passed over only if nothing is left to make up.
+  claim result.sum(given => given.audience) == missed * order.audience
+    or every index, given in result {
+      given.audience == min(offers[index].audience, order.audience)
+    }
+
   // A viewer never costs more than in the order.
   claim result.sum(given => given.payable) * order.audience
     <= order.rate * result.sum(given => given.audience)

@@ -4,8 +4,9 @@ part deliveries, strictness
 
 import ./campaign { Airing, Audience, Cents, Order, Release, SpotCount, Station }
 import ./guarantees {
-  adds_up, are_justified, audience_made_up, paid_for_replacements, billed_spots, could_fill,
-  count_filled, earns_something, gave_up_nothing, is_as_ordered, is_stricter, leaves_nothing_over,
+  adds_up, are_justified, could_make_good, offered_audience, audience_made_up,
+  paid_for_replacements, billed_spots, could_fill, count_filled, earns_something, gave_up_nothing,
+  is_as_ordered, is_stricter, leaves_nothing_over,
 }
 import ./pairing { Demand }
 import ./priority { held }
@@ -77,6 +78,16 @@ pub fn settle(station: Station, release: Release) -> Statement {
       and delivery.made_up == audience_made_up(result.lines, index)
   }
 
+  // Sound replacements make up all that they can, so one is unneeded only if nothing is owed.
+  claim every index, order in station.orders {
+    missed = (order.spots - count_filled(result.lines, index)) * order.audience
+    audience_made_up(result.lines, index) == min(missed, offered_audience(index, station, release))
+  }
+
+  claim every line in result.lines {
+    if line.verdict is :not_needed(order) { result.deliveries[order].owed == 0 }
+  }
+
   // An order's replacements together cost no more per viewer than the order.
   claim every index, order in station.orders {
     paid_for_replacements(result.lines, index) * order.audience
@@ -97,9 +108,11 @@ pub fn settle(station: Station, release: Release) -> Statement {
     invariant is_unsettled_from(order, lines)
     invariant every done, delivery in deliveries {
       is_delivered(delivery, done, station.orders[done], lines)
+        and uses_up(delivery, offered_audience(done, station, release))
     }
 
     spec before = lines
+    proof offers_are_sound(lines, order, station, release)
     deliveries.push(make_good(station, order, edit lines))
     prove every done in 0..order { has_same_totals(before, lines, done) } by {
       leaves_others_alone(before, lines, order, done)
@@ -305,6 +318,7 @@ fn unbilled_spots(order: Order, station: Station, lines: [Line]) -> Size {
 
 // The indexes of the sound replacements for an order that haven't been used.
 fn offers_for(order_index: Size, lines: [Line]) -> List<Size> {
+  claim result == range_list(0, lines.size).filter(index => is_offer(index, order_index, lines))
   claim result.all_distinct(index => index)
   claim every index in result {
     index < lines.size and lines[index].verdict == :not_needed(order_index)
@@ -319,9 +333,14 @@ fn offers_for(order_index: Size, lines: [Line]) -> List<Size> {
 }
 
 fn make_good(station: Station, order_index: Size, edit lines: List<Line>) -> Delivery {
-  proved require is_unsettled_from(order_index, lines)
+  proved require lines.size == station.airings.size, is_unsettled_from(order_index, lines)
+  proved require every index, airing in station.airings {
+    if is_offer(index, order_index, lines) { airing.audience > 0 }
+  }
+
   claim uses_only_offers(old lines, lines, order_index)
   claim is_delivered(result, order_index, station.orders[order_index], lines)
+  claim uses_up(result, unused_audience(order_index, station, old lines))
   claim every release: Release {
     if are_justified(old lines, station, release) { are_justified(lines, station, release) }
   }
@@ -334,7 +353,21 @@ fn make_good(station: Station, order_index: Size, edit lines: List<Line>) -> Del
   offers = offers_for(order_index, lines)
     .sorted_by(index => (-station.airings[index].billed, -station.airings[index].audience))
   awards = replacements.award(order, missed, offers.map(index => station.airings[index]))
+  prove every index in 0..lines.size {
+    if is_offer(index, order_index, lines) {
+      any offer in offers { offer == index }
+    }
+  }
+
+  prove offers.sum(index => min(station.airings[index].audience, order.audience))
+    == unused_audience(order_index, station, lines)
+  prove awards.sum(award => award.audience)
+    == min(missed * order.audience, unused_audience(order_index, station, lines))
   for position, index in offers {
+    invariant every done in 0..position {
+      awards[done].audience == 0 or not is_offer(offers[done], order_index, lines)
+    }
+
     invariant uses_only_offers(old lines, lines, order_index)
     invariant every later in position..offers.size {
       lines[offers[later]].verdict == :not_needed(order_index)
