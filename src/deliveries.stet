@@ -14,6 +14,7 @@ spec fn is_delivered(delivery: Delivery, index: Int, order: Order, lines: [Line]
     and delivery.aired == count_filled(lines, index)
     and delivery.made_up == audience_made_up(lines, index)
     and paid_for_replacements(lines, index) * order.audience <= order.rate * delivery.made_up
+    and withholds_nothing(lines, index, order)
     and (delivery.owed == 0 or every airing in 0..lines.size { not is_offer(airing, index, lines) })
 }
 

@@ -2,7 +2,7 @@
 
 import ./broadcast { DayStart, Window, whole_day }
 import ./campaign { Airing, Order, Release, Station }
-import ./replacements { can_replace, is_grounded }
+import ./replacements { can_replace, is_grounded, pays_for }
 import ./screening { has_fault, is_in_date, is_in_time_order, is_spaced }
 import ./settlement { Delivery, Line }
 
@@ -46,6 +46,7 @@ pub spec fn is_justified(line: Line, index: Int, station: Station, release: Rele
       and named_order(airing, station) == missed
       and can_replace(airing, order, station.day_starts, release)
       and line.payable <= order.rate
+      and (line.disputed == 0 or pays_for(line.payable, audience, order))
       and 0 < audience <= min(airing.audience, order.audience)
     :not_needed(named) => is_clear
       and station.orders.get(named) is some(order)
@@ -225,6 +226,21 @@ pub spec fn paid_for_replacements(lines: [Line], order: Int) -> Int {
     :makes_good(missed, _) if missed == order => line.payable
     else => 0
   })
+}
+
+// Each replacement that counts for the order is paid the rate, or all that was billed.
+pub spec fn are_paid_in_full(lines: [Line], order_index: Int, order: Order) -> Bool {
+  every line in lines {
+    if line.verdict is :makes_good(missed, _) and missed == order_index {
+      line.payable == order.rate or line.disputed == 0
+    }
+  }
+}
+
+// The order's replacements are paid for all the audience that they make up, as far as they can be.
+pub spec fn withholds_nothing(lines: [Line], order_index: Int, order: Order) -> Bool {
+  pays_for(paid_for_replacements(lines, order_index), audience_made_up(lines, order_index), order)
+    or are_paid_in_full(lines, order_index, order)
 }
 
 pub proof fn totals_add_up(lines: [Line], airings: [Airing]) {

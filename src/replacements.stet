@@ -72,6 +72,18 @@ pub fn find_objection(
 // The missed audience that a replacement makes up, and what it's paid.
 pub data Award { audience: Audience, payable: Cents = 0 }
 
+// The payment is less than a cent short of what this audience costs at the order's rate.
+pub spec fn pays_for(cents: Int, audience: Int, order: Order) -> Bool {
+  (cents + 1) * order.audience > order.rate * audience
+}
+
+// None of the offers that count could be paid more.
+pub spec fn are_at_limit(awards: [Award], offers: [Airing], order: Order) -> Bool {
+  awards.size <= offers.size and every index, given in awards {
+    given.audience == 0 or given.payable == min(offers[index].billed, order.rate)
+  }
+}
+
 // Awards each offer in turn, until the missed audience is made up. Each earns the rate in
 // proportion to its audience. What one earns but wasn't billed for goes to the others, since a
 // station often bills the first of two small spots in full and runs the second free.
@@ -97,6 +109,14 @@ pub fn award(order: Order, missed: Size, offers: [Airing]) -> List<Award> {
   claim result.sum(given => given.payable) * order.audience
     <= order.rate * result.sum(given => given.audience)
 
+  // Each is paid its share, and what's earned in all is held back only if nobody can be paid more.
+  claim every index, given in result {
+    given.payable == offers[index].billed or pays_for(given.payable, given.audience, order)
+  }
+
+  claim pays_for(result.sum(given => given.payable), result.sum(given => given.audience), order)
+    or are_at_limit(result, offers, order)
+
   shortfall = missed * order.audience
   var awards = List<Award>(), made_up: Size = 0, paid = 0
   for offer in offers {
@@ -114,6 +134,7 @@ pub fn award(order: Order, missed: Size, offers: [Airing]) -> List<Award> {
   for index, offer in offers {
     invariant awards.sum(given => given.audience) == made_up
     invariant awards.sum(given => given.payable) == paid and paid <= earned
+    invariant paid == earned or are_at_limit(awards[..index], offers, order)
 
     if awards[index].audience == 0 { continue }
     extra = min(min(offer.billed, order.rate) - awards[index].payable, earned - paid)

@@ -4,7 +4,7 @@ part deliveries, strictness
 
 import ./campaign { Airing, Audience, Cents, Order, Release, SpotCount, Station }
 import ./guarantees {
-  adds_up, are_justified, could_make_good, offered_audience, audience_made_up,
+  adds_up, are_justified, withholds_nothing, could_make_good, offered_audience, audience_made_up,
   paid_for_replacements, billed_spots, could_fill, count_filled, earns_something, gave_up_nothing,
   is_as_ordered, is_stricter, leaves_nothing_over,
 }
@@ -93,6 +93,9 @@ pub fn settle(station: Station, release: Release) -> Statement {
     paid_for_replacements(result.lines, index) * order.audience
       <= order.rate * audience_made_up(result.lines, index)
   }
+
+  // No credit is requested for what they earned.
+  claim every index, order in station.orders { withholds_nothing(result.lines, index, order) }
 
   var lines = List.filled_by(station.airings.size, index => {
     split_bill(station.airings[index], screen(station, index, release))
@@ -352,7 +355,8 @@ fn make_good(station: Station, order_index: Size, edit lines: List<Line>) -> Del
   // Billed offers go first, so that a free one doesn't turn them into disputes.
   offers = offers_for(order_index, lines)
     .sorted_by(index => (-station.airings[index].billed, -station.airings[index].audience))
-  awards = replacements.award(order, missed, offers.map(index => station.airings[index]))
+  airings = offers.map(index => station.airings[index])
+  awards = replacements.award(order, missed, airings)
   prove every index in 0..lines.size {
     if is_offer(index, order_index, lines) {
       any offer in offers { offer == index }
@@ -364,6 +368,10 @@ fn make_good(station: Station, order_index: Size, edit lines: List<Line>) -> Del
   prove awards.sum(award => award.audience)
     == min(missed * order.audience, unused_audience(order_index, station, lines))
   for position, index in offers {
+    invariant if replacements.are_at_limit(awards, airings, order) {
+      guarantees.are_paid_in_full(lines, order_index, order)
+    }
+
     invariant every done in 0..position {
       awards[done].audience == 0 or not is_offer(offers[done], order_index, lines)
     }
@@ -384,6 +392,8 @@ fn make_good(station: Station, order_index: Size, edit lines: List<Line>) -> Del
       split_bill(station.airings[index], :makes_good(order_index, award.audience), award.payable)
   }
 
+  prove withholds_nothing(lines, order_index, order)
+  prove aired == count_filled(lines, order_index)
   made_up = awards.sum(award => award.audience)
   Delivery { aired, made_up, owed: missed * order.audience - made_up }
 }

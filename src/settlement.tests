@@ -140,3 +140,16 @@ test "a free replacement doesn't push out the one that was billed" {
   ]
   expect verdicts([prime()], airings) == [:not_needed(0), :makes_good(0, 10_000)]
 }
+
+test "of replacements that are billed alike, the one with the larger audience is used" {
+  airings = [replacement(9, "prime", 4_000), replacement(10, "prime", 10_000)]
+  expect verdicts([prime()], airings) == [:not_needed(0), :makes_good(0, 10_000)]
+}
+
+test "the replacement that's billed more is used first, even with the smaller audience" {
+  airings = [
+    Airing { ..replacement(9, "prime", 10_000), billed: 999_99 },
+    replacement(10, "prime", 4_000),
+  ]
+  expect verdicts([prime()], airings) == [:makes_good(0, 6_000), :makes_good(0, 4_000)]
+}
