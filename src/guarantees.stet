@@ -147,6 +147,14 @@ pub spec fn billed_spots(order: Order, station: Station, release: Release) -> In
   min(count, order.spots)
 }
 
+// How many of an order's spots may not wait: those that sound replacements don't cover in full, or
+// those that the bill suggests were aired, whichever is more.
+pub spec fn firm_spots(order_index: Int, station: Station, release: Release) -> Int {
+  order = station.orders.get(order_index) else return 0
+  covered = offered_audience(order_index, station, release) / order.audience
+  max(order.spots - covered, billed_spots(order, station, release))
+}
+
 pub spec fn count_filled(lines: [Line], order: Int) -> Int {
   lines.count(line => line.verdict is :fills(filled) and filled == order)
 }

@@ -4,9 +4,9 @@ part deliveries, strictness
 
 import ./campaign { Airing, Audience, Cents, Order, Release, SpotCount, Station }
 import ./guarantees {
-  adds_up, are_justified, withholds_nothing, could_make_good, offered_audience, audience_made_up,
-  paid_for_replacements, billed_spots, could_fill, count_filled, earns_something, gave_up_nothing,
-  is_as_ordered, is_stricter, leaves_nothing_over,
+  adds_up, are_justified, firm_spots, withholds_nothing, could_make_good, offered_audience,
+  audience_made_up, paid_for_replacements, billed_spots, could_fill, count_filled, earns_something,
+  gave_up_nothing, is_as_ordered, is_stricter, leaves_nothing_over,
 }
 import ./pairing { Demand }
 import ./priority { held }
@@ -64,10 +64,15 @@ pub fn settle(station: Station, release: Release) -> Statement {
       or leaves_nothing_over(order, result.lines, station, release)
   }
 
-  // An order gives way to a more flexible one only once it has the spots that were billed.
+  // An order gives way to a more flexible one only for spots that are covered and weren't billed.
   claim every index, order in station.orders {
-    count_filled(result.lines, index) >= billed_spots(order, station, release)
+    count_filled(result.lines, index) >= firm_spots(index, station, release)
       or gave_up_nothing(order, result.lines, station, release)
+  }
+
+  // Giving way never leaves an order short of audience.
+  claim every index, order in station.orders {
+    result.deliveries[index].owed == 0 or gave_up_nothing(order, result.lines, station, release)
   }
 
   // Each order's audience is aired, made up or owed, just as the lines say.
@@ -100,6 +105,12 @@ pub fn settle(station: Station, release: Release) -> Statement {
   var lines = List.filled_by(station.airings.size, index => {
     split_bill(station.airings[index], screen(station, index, release))
   })
+
+  prove every order in 0..station.orders.size {
+    unused_audience(order, station, lines) == offered_audience(order, station, release)
+  } by {
+    offers_are_sound(lines, order, station, release)
+  }
 
   prove is_screened(lines, station, release)
   fill_orders(station, edit lines)
@@ -199,7 +210,7 @@ fn fill_orders(station: Station, edit lines: List<Line>) {
   claim every release: Release {
     if is_screened(old lines, station, release) {
       every index, order in station.orders {
-        count_filled(lines, index) >= billed_spots(order, station, release)
+        count_filled(lines, index) >= firm_spots(index, station, release)
           or gave_up_nothing(order, lines, station, release)
       }
     }
@@ -257,53 +268,69 @@ fn turns_of(station: Station, lines: [Line]) -> List<Turn> {
   claim every index, order in station.orders { all_spots(result, index) == order.spots }
   claim every release: Release {
     if is_screened(lines, station, release) {
-      every index, order in station.orders {
-        kept_spots(result, index) >= billed_spots(order, station, release)
+      every order in 0..station.orders.size {
+        kept_spots(result, order) == firm_spots(order, station, release)
       }
     }
   }
 
   var turns = List<Turn>()
   for index, order in station.orders {
-    invariant every other in 0..station.orders.size {
-      all_spots(turns, other) == if other < index { station.orders[other].spots } else { 0 }
-    }
-
+    invariant every turn in turns { turn.order < index }
+    invariant every done in 0..index { all_spots(turns, done) == station.orders[done].spots }
     invariant every release: Release {
       if is_screened(lines, station, release) {
         every done in 0..index {
-          kept_spots(turns, done) >= billed_spots(station.orders[done], station, release)
+          kept_spots(turns, done) == firm_spots(done, station, release)
         }
       }
     }
 
-    offered =
-      offers_for(index, lines).sum(offer => min(station.airings[offer].audience, order.audience))
-    covered = min(offered / order.audience, order.spots)
-    waiting = if covered == 0 { 0 } else { min(covered, unbilled_spots(order, station, lines)) }
-    if waiting > 0 {
-      turns.push(Turn { order: index, spots: waiting, cover: order.audience, waits: true })
-    }
-
-    if covered > waiting {
-      turns.push(Turn { order: index, spots: covered - waiting, cover: order.audience })
-    }
-
-    // What's left over covers a part of one more spot.
-    others = order.spots - covered
-    if others > 0 {
-      turns.push(Turn { order: index, spots: 1, cover: offered % order.audience })
-    }
-
-    if others > 1 {
-      turns.push(Turn { order: index, spots: others - 1, cover: 0 })
-    }
+    turns.append(split_into_turns(index, station, lines))
   }
 
   turns.sorted_by(turn => {
     order = station.orders[turn.order]
     (turn.waits, flexibility(order), turn.cover, -order.rate)
   })
+}
+
+// Splits one order's spots by how far its replacements cover them, and whether they wait.
+fn split_into_turns(index: Size, station: Station, lines: [Line]) -> List<Turn> {
+  claim every turn in result { turn.order == index }
+  claim all_spots(result, index) == station.orders[index].spots
+  claim every release: Release {
+    if is_screened(lines, station, release) {
+      kept_spots(result, index) == firm_spots(index, station, release)
+    }
+  }
+
+  order = station.orders[index]
+  offered =
+    offers_for(index, lines).sum(offer => min(station.airings[offer].audience, order.audience))
+  prove if lines.size == station.airings.size { offered == unused_audience(index, station, lines) }
+  covered = min(offered / order.audience, order.spots)
+  waiting = if covered == 0 { 0 } else { min(covered, unbilled_spots(order, station, lines)) }
+  var turns = List<Turn>()
+  if waiting > 0 {
+    turns.push(Turn { order: index, spots: waiting, cover: order.audience, waits: true })
+  }
+
+  if covered > waiting {
+    turns.push(Turn { order: index, spots: covered - waiting, cover: order.audience })
+  }
+
+  // What's left over covers a part of one more spot.
+  others = order.spots - covered
+  if others > 0 {
+    turns.push(Turn { order: index, spots: 1, cover: offered % order.audience })
+  }
+
+  if others > 1 {
+    turns.push(Turn { order: index, spots: others - 1, cover: 0 })
+  }
+
+  turns
 }
 
 // An order's spots, less the airings that could fill it and are billed at its rate or more.

@@ -91,6 +91,10 @@ test "a replacement has to be in date, well spaced and before the opening" {
 
 fn billed_at(billed: Cents) -> Airing { Airing { ..airing(8, "20:00"), billed } }
 
+test "a stricter order with no replacement keeps an airing, however little was billed" {
+  expect verdicts([anytime(), prime()], [billed_at(each(0, 400_00, 999_99))]) == [:fills(1)]
+}
+
 test "a stricter order gives way only if replacements cover it in full" {
   orders = [prime(), anytime()]
   expect verdicts(orders, [billed_at(999_99), replacement(10, "prime", 10_000)])

@@ -1,4 +1,4 @@
-// Why an order gives way to a more flexible one only once it has the spots that were billed.
+// Why an order gives way to a more flexible one only once it has its firm spots.
 
 part of settlement
 
@@ -9,12 +9,13 @@ spec fn is_candidate(index: Int, order: Order, station: Station, lines: [Line]) 
     and is_as_ordered(airing, order, station.day_starts)
 }
 
-// An order's candidates are just the airings that could fill it.
+// An order's candidates are just the airings that could fill it, and its offers are all unused.
 spec fn is_screened(lines: [Line], station: Station, release: Release) -> Bool {
-  lines.size == station.airings.size and every order in station.orders {
-    every index in 0..lines.size {
-      is_candidate(index, order, station, lines) == could_fill(index, order, station, release)
-    }
+  lines.size == station.airings.size and every order_index, order in station.orders {
+    unused_audience(order_index, station, lines) == offered_audience(order_index, station, release)
+      and every index in 0..lines.size {
+        is_candidate(index, order, station, lines) == could_fill(index, order, station, release)
+      }
   }
 }
 
