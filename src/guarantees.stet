@@ -2,6 +2,7 @@
 
 import ./broadcast { DayStart, Window, whole_day }
 import ./campaign { Airing, Order, Release, Station }
+import ./priority { held }
 import ./replacements { can_replace, is_grounded, pays_for }
 import ./screening { has_fault, is_in_date, is_in_time_order, is_spaced }
 import ./settlement { Delivery, Line }
@@ -183,6 +184,40 @@ pub spec fn gave_up_nothing(
       line.verdict is :fills(filled)
         and station.orders.get(filled) is some(other)
         and not is_stricter(order, other)
+    }
+  }
+}
+
+// For each airing, it has the index of an order that the airing could fill, or none.
+pub spec fn is_pairing(pairing: [Size?], station: Station, release: Release) -> Bool {
+  pairing.size == station.airings.size and every index, filled in pairing {
+    if filled is some(order_index) {
+      station.orders.get(order_index) is some(order) and could_fill(index, order, station, release)
+    }
+  }
+}
+
+// The other pairing gives the order more spots, at the cost of none but more flexible orders.
+pub spec fn serves_better(
+  other: [Size?],
+  order_index: Int,
+  lines: [Line],
+  orders: [Order],
+) -> Bool {
+  order = orders.get(order_index) else return false
+  held(other, order_index) > count_filled(lines, order_index) and every index, rival in orders {
+    is_stricter(order, rival) or held(other, index) >= count_filled(lines, index)
+  }
+}
+
+// Each order has its firm spots, or else no pairing serves it better.
+pub spec fn none_is_needlessly_unfilled(lines: [Line], station: Station, release: Release) -> Bool {
+  every other: List<Size?> {
+    every order in 0..station.orders.size {
+      if is_pairing(other, station, release)
+          and count_filled(lines, order) < firm_spots(order, station, release) {
+        not serves_better(other, order, lines, station.orders)
+      }
     }
   }
 }

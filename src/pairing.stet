@@ -13,7 +13,7 @@ pub data Demand { spots: SpotCount, rate: Cents, candidates: List<Size> }
 pub fn pair(demands: [Demand], billed: [Cents]) -> List<Size?> {
   claim result.size == billed.size
   claim priority.is_allowed(demands, result) and priority.is_best(demands, result)
-  claim priority.is_in_turn(demands, result)
+  claim priority.is_in_turn(demands, result) and priority.has_no_way_out(demands, result)
 
   holders = search(demands, billed)
   if not priority.check(demands, holders) { panic("the pairing failed its check") }

@@ -41,9 +41,16 @@ pub spec fn is_in_turn(demands: [Demand], holders: [Size?]) -> Bool {
   }
 }
 
+// No chain of moves could help an unfilled demand, except at the cost of an earlier one.
+pub spec fn has_no_way_out(demands: [Demand], holders: [Size?]) -> Bool {
+  any wanted_by: List<Size> { is_blocked(demands, holders, wanted_by) }
+}
+
 pub fn check(demands: [Demand], holders: [Size?]) -> Bool {
   claim if result { is_allowed(demands, holders) and is_best(demands, holders) }
-  claim if result { is_in_turn(demands, holders) }
+  claim if result {
+    is_in_turn(demands, holders) and has_no_way_out(demands, holders)
+  }
 
   if not check_allowed(demands, holders) { return false }
   wanted_by = trace_wants(demands, holders)
@@ -91,7 +98,7 @@ fn trace_wants(demands: [Demand], holders: [Size?]) -> List<Size> {
 
 // Every chain of moves that an unfilled demand wants stays among it and the demands before it, and
 // never reaches a free airing.
-spec fn is_blocked(demands: [Demand], holders: [Size?], wanted_by: [Size]) -> Bool {
+pub spec fn is_blocked(demands: [Demand], holders: [Size?], wanted_by: [Size]) -> Bool {
   wanted_by.size == demands.size and every rank, demand in demands {
     (held(holders, rank) == demand.spots or wanted_by[rank] <= rank)
       and (wanted_by[rank] == demands.size or every airing in demand.candidates {
@@ -121,44 +128,70 @@ fn check_blocked(demands: [Demand], holders: [Size?], wanted_by: [Size]) -> Bool
   true
 }
 
-// The rivals of a rank are the demands up to it that it, or an earlier one, wants to move. This
-// counts the airings held by those rivals that come before `end`.
-spec fn held_by_rivals(holders: [Size?], wanted_by: [Size], rank: Int, end: Int) -> Int {
-  holders.count(
-    holder => holder is some(rival)
-      and rival < end
-      and rival < wanted_by.size
-      and wanted_by[rival] <= rank
-  )
+// Counts the airings held by those of some rivals that come before `end`.
+spec fn held_by_rivals(holders: [Size?], is_rival: [Bool], end: Int) -> Int {
+  holders.count(holder => holder is some(rank) and rank < end and is_rival.get(rank) == true)
 }
 
-proof fn one_more_rival(holders: [Size?], wanted_by: [Size], rank: Int, end: Int) {
-  require 0 <= end < wanted_by.size
-  claim held_by_rivals(holders, wanted_by, rank, end + 1)
-    == held_by_rivals(holders, wanted_by, rank, end)
-      + if wanted_by[end] <= rank { held(holders, end) } else { 0 }
+proof fn one_more_rival(holders: [Size?], is_rival: [Bool], end: Int) {
+  require 0 <= end < is_rival.size
+  claim held_by_rivals(holders, is_rival, end + 1)
+    == held_by_rivals(holders, is_rival, end) + if is_rival[end] { held(holders, end) } else { 0 }
 }
 
-proof fn rivals_lose_nothing(
+proof fn rivals_gain_in_all(
   other: [Size?],
   holders: [Size?],
-  wanted_by: [Size],
-  rank: Int,
+  is_rival: [Bool],
+  gainer: Int,
   end: Int,
 ) {
-  require 0 <= end <= wanted_by.size
-  require every earlier in 0..end { held(other, earlier) >= held(holders, earlier) }
-  claim held_by_rivals(other, wanted_by, rank, end) >= held_by_rivals(holders, wanted_by, rank, end)
+  require 0 <= end <= is_rival.size, gains_at_no_cost(other, holders, is_rival, gainer)
+  claim held_by_rivals(other, is_rival, end)
+    >= held_by_rivals(holders, is_rival, end) + Int(gainer < end)
 
   if end > 0 {
-    rivals_lose_nothing(other, holders, wanted_by, rank, end - 1)
-    one_more_rival(other, wanted_by, rank, end - 1)
-    one_more_rival(holders, wanted_by, rank, end - 1)  // Both sides gain the same rival.
+    rivals_gain_in_all(other, holders, is_rival, gainer, end - 1)
+    one_more_rival(other, is_rival, end - 1)
+    one_more_rival(holders, is_rival, end - 1)  // Both sides gain the same rival.
   }
 }
 
-// The rivals already hold every airing that any of them could use, so one of them can only gain
-// what another loses.
+// The other pairing gives one of the rivals more, and none of them less.
+pub spec fn gains_at_no_cost(
+  other: [Size?],
+  holders: [Size?],
+  is_rival: [Bool],
+  gainer: Int,
+) -> Bool {
+  is_rival.get(gainer) == true
+    and held(other, gainer) > held(holders, gainer)
+    and every rank in 0..is_rival.size {
+      if is_rival[rank] { held(other, rank) >= held(holders, rank) }
+    }
+}
+
+// If some rivals already hold every airing that the other pairing gives them, one of them can only
+// gain what another loses.
+pub proof fn rivals_cannot_gain(other: [Size?], holders: [Size?], is_rival: [Bool], gainer: Int) {
+  require other.size == holders.size
+  require every airing, taker in other {
+    if taker is some(rank) and is_rival.get(rank) == true {
+      holders[airing] is some(holder) and is_rival.get(holder) == true
+    }
+  }
+
+  claim not gains_at_no_cost(other, holders, is_rival, gainer)
+
+  if gains_at_no_cost(other, holders, is_rival, gainer) {
+    rivals_gain_in_all(other, holders, is_rival, gainer, is_rival.size)
+    prove held_by_rivals(other, is_rival, is_rival.size)
+      <= held_by_rivals(holders, is_rival, is_rival.size)
+  }
+}
+
+// The rivals of a rank are the demands up to it that it, or an earlier one, wants to move. They
+// already hold every airing that any of them could use.
 proof fn cannot_improve(
   demands: [Demand],
   other: [Size?],
@@ -170,13 +203,8 @@ proof fn cannot_improve(
   require other.size == holders.size, is_allowed(demands, other)
   claim not improves(other, holders, rank)
 
-  if improves(other, holders, rank) {
-    rivals_lose_nothing(other, holders, wanted_by, rank, rank)
-    one_more_rival(other, wanted_by, rank, rank)
-    one_more_rival(holders, wanted_by, rank, rank)
-    prove held_by_rivals(other, wanted_by, rank, rank + 1)
-      <= held_by_rivals(holders, wanted_by, rank, rank + 1)
-  }
+  is_rival = range_list(0, rank + 1).map(rival => wanted_by[rival] <= rank)
+  rivals_cannot_gain(other, holders, is_rival, rank)
 }
 
 proof fn blocked_is_best(demands: [Demand], holders: [Size?], wanted_by: [Size]) {

@@ -4,9 +4,10 @@ part deliveries, strictness
 
 import ./campaign { Airing, Audience, Cents, Order, Release, SpotCount, Station }
 import ./guarantees {
-  adds_up, are_justified, firm_spots, withholds_nothing, could_make_good, offered_audience,
-  audience_made_up, paid_for_replacements, billed_spots, could_fill, count_filled, earns_something,
-  gave_up_nothing, is_as_ordered, is_stricter, leaves_nothing_over,
+  adds_up, are_justified, is_pairing, serves_better, none_is_needlessly_unfilled, firm_spots,
+  withholds_nothing, could_make_good, offered_audience, audience_made_up, paid_for_replacements,
+  billed_spots, could_fill, count_filled, earns_something, gave_up_nothing, is_as_ordered,
+  is_stricter, leaves_nothing_over,
 }
 import ./pairing { Demand }
 import ./priority { held }
@@ -69,6 +70,9 @@ pub fn settle(station: Station, release: Release) -> Statement {
     count_filled(result.lines, index) >= firm_spots(index, station, release)
       or gave_up_nothing(order, result.lines, station, release)
   }
+
+  // Nor does it give way at one remove, by losing an airing to an order that had another choice.
+  claim none_is_needlessly_unfilled(result.lines, station, release)
 
   // Giving way never leaves an order short of audience.
   claim every index, order in station.orders {
@@ -216,6 +220,12 @@ fn fill_orders(station: Station, edit lines: List<Line>) {
     }
   }
 
+  claim every release: Release {
+    if is_screened(old lines, station, release) {
+      none_is_needlessly_unfilled(lines, station, release)
+    }
+  }
+
   turns = turns_of(station, lines)
   demands = turns.map(turn => {
     order = station.orders[turn.order]
@@ -254,6 +264,14 @@ fn fill_orders(station: Station, edit lines: List<Line>) {
   } by {
     fills_are_held(lines, holders, turns, order)
     turns_add_up(holders, turns, order, turns.size)
+  }
+
+  prove every release: Release {
+    if is_screened(old lines, station, release) {
+      none_is_needlessly_unfilled(lines, station, release)
+    }
+  } by {
+    best_turns_are_best_orders(lines, holders, turns, demands, station, release)
   }
 }
 

@@ -29,6 +29,12 @@ test "a stricter order leaves an airing to a flexible one if it has another" {
     == [:fills(1), :fills(0)]
 }
 
+test "a flexible order loses an airing so that one stricter order can make room for another" {
+  evening = samples.order("evening", window(8, 8, "16:00", "21:00"))
+  expect verdicts([anytime(), prime(), evening], [airing(8, "20:30"), airing(8, "22:00")])
+    == [:fills(2), :fills(1)]
+}
+
 test "an airing is paid the rate or what was billed, whichever is less" {
   airings = [
     Airing { ..airing(8, "20:00"), billed: 1200_01 },

@@ -83,6 +83,104 @@ proof fn fills_are_held(lines: [Line], holders: [Size?], turns: [Turn], order: I
   claim count_filled(lines, order) == held_by_order(holders, turns, order, turns.size)
 }
 
+// Each turn's demand is for its spots, and has every airing that could fill its order.
+spec fn are_demands_of(
+  demands: [Demand],
+  turns: [Turn],
+  station: Station,
+  release: Release,
+) -> Bool {
+  demands.size == turns.size and every rank, turn in turns {
+    station.orders.get(turn.order) is some(order)
+      and demands[rank].spots == turn.spots
+      and every index in 0..station.airings.size {
+        if could_fill(index, order, station, release) {
+          any candidate in demands[rank].candidates { candidate == index }
+        }
+      }
+  }
+}
+
+// The orders of an unfilled turn's rivals are at least as strict as its own, and already have every
+// airing that could fill any of them.
+proof fn unfilled_turn_cannot_gain(
+  other: [Size?],
+  rank: Int,
+  wanted_by: [Size],
+  lines: [Line],
+  holders: [Size?],
+  turns: [Turn],
+  demands: [Demand],
+  station: Station,
+  release: Release,
+) {
+  require lines.size == holders.size == station.airings.size, are_filled_by(lines, holders, turns)
+  require are_ranked(turns, station.orders), are_demands_of(demands, turns, station, release)
+  require priority.is_blocked(demands, holders, wanted_by), is_pairing(other, station, release)
+  require 0 <= rank < turns.size, not turns[rank].waits, held(holders, rank) != turns[rank].spots
+  claim not serves_better(other, turns[rank].order, lines, station.orders)
+
+  filled = holders.map(holder => if holder is some(at) and turns.get(at) is some(turn) {
+    some(turn.order)
+  } else {
+    none
+  })
+
+  is_rival =
+    range_list(0, station.orders.size).map(order => has_rival_turn(order, turns, wanted_by, rank))
+  prove every order in 0..station.orders.size { held(filled, order) == count_filled(lines, order) }
+  prove every index, taker in other {
+    if taker is some(order) and has_rival_turn(order, turns, wanted_by, rank) {
+      holders[index] is some(holder) and has_rival_turn(turns[holder].order, turns, wanted_by, rank)
+    }
+  }
+
+  priority.rivals_cannot_gain(other, filled, is_rival, turns[rank].order)
+}
+
+spec fn has_rival_turn(order: Int, turns: [Turn], wanted_by: [Size], rank: Int) -> Bool {
+  any rival, turn in turns {
+    turn.order == order and wanted_by.get(rival) is some(first) and max(rival, first) <= rank
+  }
+}
+
+// The pairing is checked turn by turn, and this carries that over to whole orders.
+proof fn best_turns_are_best_orders(
+  lines: [Line],
+  holders: [Size?],
+  turns: [Turn],
+  demands: [Demand],
+  station: Station,
+  release: Release,
+) {
+  require lines.size == holders.size == station.airings.size, are_filled_by(lines, holders, turns)
+  require are_ranked(turns, station.orders), are_demands_of(demands, turns, station, release)
+  require priority.has_no_way_out(demands, holders)
+  require every order in 0..station.orders.size {
+    count_filled(lines, order) >= firm_spots(order, station, release)
+      or has_unfilled_turn(holders, turns, order)
+  }
+
+  claim none_is_needlessly_unfilled(lines, station, release)
+
+  prove every wanted_by: List<Size> {
+    every other: List<Size?> {
+      every rank, turn in turns {
+        if priority.is_blocked(demands, holders, wanted_by)
+            and is_pairing(other, station, release)
+            and not turn.waits
+            and held(holders, rank) != turn.spots {
+          not serves_better(other, turn.order, lines, station.orders)
+        }
+      }
+    }
+  } by {
+    unfilled_turn_cannot_gain(
+      other, rank, wanted_by, lines, holders, turns, demands, station, release,
+    )
+  }
+}
+
 // The same airings fill the same orders.
 spec fn keeps_fills(before: [Line], after: [Line]) -> Bool {
   after.size == before.size and every index, line in before {
