@@ -127,17 +127,19 @@ fn billed_spots(order: DrawnOrder, airings: [DrawnAiring]) -> Int {
   min(count, order.spots)
 }
 
-// How many spots each order gets, for every way to pair the airings.
-fn possible_counts(orders: [DrawnOrder], airings: [DrawnAiring]) -> Set<List<Int>> {
-  var found = Set<List<Int>>()
-  found.add(List.filled(orders.size, 0))
-  for index in 0..airings.size {
-    for counts in found.keys() {
+// How many spots each order gets, for every way to pair the airings, and the most cents that a
+// pairing with those counts pays.
+fn possible_counts(orders: [DrawnOrder], airings: [DrawnAiring]) -> Map<List<Int>, Int> {
+  var found = Map<List<Int>, Int>()
+  found[List.filled(orders.size, 0)] = 0
+  for index, airing in airings {
+    for entry in found.entry_list() {
       for which, order in orders {
-        if counts[which] == order.spots or not may_fill(order, airings, index) { continue }
-        var more = copy counts
+        if entry.key[which] == order.spots or not may_fill(order, airings, index) { continue }
+        var more = copy entry.key
         more[which] += 1
-        found.add(more)
+        edit most = found.get_or_insert(more, 0)
+        most = max(most, entry.value + min(airing.billed, order.rate) * 100)
       }
     }
   }
@@ -192,7 +194,7 @@ test "an order lacks a billed spot or audience only for one that's at least as s
   airings = drawn.sorted_by(airing => airing.minute())
   deliveries = settle_drawn(orders, airings).deliveries
   settled = List.filled_by(3, which => lack(orders, which, airings, deliveries[which].aired))
-  for counts in possible_counts(orders, airings) {
+  for counts, _ in possible_counts(orders, airings) {
     other = List.filled_by(3, which => lack(orders, which, airings, counts[which]))
     for gainer in 0..3 {
       expect other[gainer] >= settled[gainer] or [0, 1, 2].any(loser => {
@@ -225,4 +227,15 @@ test "each order's spots, audience and payments agree with the model" (
     expect aired * order.audience + made_up + expected.owed == order.spots * order.audience
     expect paid_for_replacements * order.audience <= order.rate * 100 * made_up
   }
+}
+
+test "no pairing that fills the same spots pays more" (
+  orders: [DrawnOrder; 3],
+  drawn: [DrawnAiring; 8],
+) {
+  airings = drawn.sorted_by(airing => airing.minute())
+  statement = settle_drawn(orders, airings)
+  counts = statement.deliveries.map(delivery => delivery.aired)
+  paid = statement.lines.filter(line => line.verdict is :fills(_)).sum(line => line.payable)
+  expect possible_counts(orders, airings).get(counts) == paid
 }

@@ -45,6 +45,24 @@ test "an airing is paid the rate or what was billed, whichever is less" {
     == (1900_00, 200_01, 0)
 }
 
+test "airings that fit two orders go to the ones whose rates were billed" {
+  orders = [prime(), Order { ..anytime(), rate: 400_00 }]
+  (first, second) = each((400_00, 1000_00), (1000_00, 400_00))
+  airings = [
+    Airing { ..airing(8, "20:00"), billed: first },
+    Airing { ..airing(8, "21:00"), billed: second },
+  ]
+  expect settled(orders, airings).disputed() == 0
+}
+
+test "a spot that aired as ordered counts in full, even after the opening or with few viewers" {
+  late = samples.order("late", window(12, 12, "18:00", "23:00"))
+  expect settled([late], [Airing { ..airing(12, "22:00"), audience: 1 }]) == Statement {
+    lines: [Line { verdict: :fills(0), payable: 1000_00, disputed: 0 }],
+    deliveries: [Delivery { aired: 1, made_up: 0, owed: 0 }],
+  }
+}
+
 test "airings beyond the orders are disputed" {
   airings = [airing(8, "12:00"), airing(8, "20:00"), airing(8, "21:00")]
   expect verdicts([prime()], airings) == [:unordered, :fills(0), :surplus]
