@@ -87,6 +87,36 @@ test "nothing may be listed twice" {
     == "line 3: KAAA already has an airing a1"
 }
 
+test "each station has its own day, spacing and ids" {
+  first = read(
+    stations_csv: stations + "CAAA,04:30,7\n",
+    orders_csv: orders + orders.lines()[1].replace("KAAA", "CAAA"),
+    log_csv: log + log.lines()[1].replace("KAAA", "CAAA"),
+  )
+  expect (first.name, first.day_starts, first.spacing) == ("CAAA", 16_200, 420)
+  expect first.orders.map(order => order.id) == ["late"]
+  expect first.airings == read().airings
+}
+
+test "an order has to begin before the opening, if only by a second" {
+  hours = "2027-03-08,2027-03-09,23:00"
+  expect order_refusal(hours, "2027-03-12,2027-03-12,18:59:59") == "accepted"
+  expect order_refusal(hours, "2027-03-12,2027-03-12,19:00")
+    == "line 2: order late doesn't begin before the opening"
+}
+
+test "the largest figures are read exactly" {
+  order =
+    read(orders_csv: orders.replace("2,750.25,9000", "1000000,42949672.95,4294967295")).orders[0]
+  expect (order.spots, order.rate, order.audience) == (1_000_000, 4_294_967_295, 4_294_967_295)
+  expect order_refusal(",2,", ",1000001,").starts_with("line 2: spots: ")
+}
+
+test "a broadcast day has to start before midnight" {
+  expect refusal(() => read(stations_csv: stations.replace("06:00", "24:00")))
+    == "line 2: day_starts must be before 24:00"
+}
+
 test "a mistake in an order is refused" {
   expect order_refusal("KAAA", "KAA") == `line 2: station "KAA" isn't in stations.csv`
   expect order_refusal("final", "finale") == `line 2: trailer "finale" isn't in trailers.csv`

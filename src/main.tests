@@ -31,6 +31,39 @@ test "the example's report, whichever log comes first" with scenarios {
   })
 }
 
+fn with_rows_reversed(text: Str) -> Text {
+  lines = text.lines()
+  "{lines[0]}\n{lines[1..].reversed().join("\n")}"
+}
+
+test "ids break ties and sort the stations, whatever the order of the rows" with scenarios {
+  twin = "KAAA,prime 2,2027-03-08,2027-03-08,20:00,23:00,30,final,1,2500.00,120000"
+  log = [
+    log_header,
+    "KAAA,K1,2027-03-08,20:30,30,final,1,,",
+    "KAAA,K2,2027-03-08,20:30,30,final,1,,",
+    "WBBB,W1,2027-03-08,18:30,30,final,1,,",
+  ]
+  files: [(Str, Text)] = [
+    ("film/stations.csv", stations.utf8_lossy()),
+    ("film/trailers.csv", trailers.utf8_lossy()),
+    ("film/orders.csv", orders.utf8_lossy() + twin),
+    ("log.csv", log.join("\n")),
+  ]
+  is_reversed = each(false, true)
+  with_example(() => {
+    for (name, text) in files {
+      write_file(name, if is_reversed { with_rows_reversed(text) } else { text })
+    }
+
+    expect spots("--csv log.csv").stdout.lines()[1..] == [
+      "KAAA,K1,2027-03-08 20:30,prime,1.00,1.00,0.00,fills prime",
+      "KAAA,K2,2027-03-08 20:30,,1.00,0.00,1.00,too soon after airing K1",
+      "WBBB,W1,2027-03-08 18:30,news,1.00,1.00,0.00,fills news",
+    ]
+  })
+}
+
 test "--first-show moves the deadline for replacements" with scenarios {
   with_example(() => {
     printed = spots("--first-show 24:00 wbbb.csv").stdout
