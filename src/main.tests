@@ -104,6 +104,39 @@ test "each credit has its reason" with scenarios {
   })
 }
 
+test "the report lists a credit of one cent, and a debt of one viewer" with scenarios {
+  log = [
+    "KAAA,K1,2027-03-09,12:00,30,final,400.01,,",
+    "KAAA,K2,2027-03-10,12:00,30,final,2500.01,prime,119999",
+    "KAAA,K3,2027-03-10,12:14:59,30,final,7.00,,",
+  ]
+  decision = "makes up 119,999 of 120,000 viewers, but billed above the rate of 2,500.00"
+  expected = """
+    Bills
+    Station    Billed   Payable  Disputed  Audience owed
+    KAAA     2,907.02  2,899.97      7.05              1
+    Total    2,907.02  2,899.97      7.05              1
+
+    Credits to request
+    Station  Airing  Aired                Credit  Reason
+    KAAA     K1      2027-03-09 12:00       0.01  fills anytime, but billed above the rate of 400.00
+    KAAA     K2      2027-03-10 12:00       0.04  {decision}
+    KAAA     K3      2027-03-10 12:14:59    7.00  too soon after airing K2
+
+    Replacement spots
+    Station  Airing  Order   Payable  Decision
+    KAAA     K2      prime  2,499.97  {decision}
+
+    Audience still owed before 2027-03-12 19:00
+    Station  Order  Spots aired  Made up  Owed
+    KAAA     prime       0 of 1  119,999     1
+
+    """
+  with_example(() => {
+    expect prime_and_anytime(1, 1, log) == CommandResult { stdout: expected }
+  })
+}
+
 test "bad input names its file, and prints no report" with scenarios {
   with_example(() => {
     expect run_command("--opening 2027-03-12 lost/ kaaa.csv") == CommandResult {
