@@ -152,8 +152,8 @@ proof fn rivals_gain_in_all(
 
   if end > 0 {
     rivals_gain_in_all(other, holders, is_rival, gainer, end - 1)
-    one_more_rival(other, is_rival, end - 1)
-    one_more_rival(holders, is_rival, end - 1)  // Both sides gain the same rival.
+    one_more_rival(other, is_rival, end - 1)    // Both sides gain the same rival,
+    one_more_rival(holders, is_rival, end - 1)  // which holds no less in the other.
   }
 }
 
@@ -185,6 +185,8 @@ pub proof fn rivals_cannot_gain(other: [Size?], holders: [Size?], is_rival: [Boo
 
   if gains_at_no_cost(other, holders, is_rival, gainer) {
     rivals_gain_in_all(other, holders, is_rival, gainer, is_rival.size)
+
+    // Yet the other pairing has no airing for them that they lack now.
     prove held_by_rivals(other, is_rival, is_rival.size)
       <= held_by_rivals(holders, is_rival, is_rival.size)
   }

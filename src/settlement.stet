@@ -4,10 +4,10 @@ part deliveries, strictness
 
 import ./campaign { Airing, Audience, Cents, Order, Release, SpotCount, Station }
 import ./guarantees {
-  adds_up, are_justified, is_pairing, serves_better, none_is_needlessly_unfilled, firm_spots,
-  withholds_nothing, could_make_good, offered_audience, audience_made_up, paid_for_replacements,
-  billed_spots, could_fill, count_filled, earns_something, gave_up_nothing, is_as_ordered,
-  is_stricter, leaves_nothing_over,
+  adds_up, are_justified, audience_made_up, billed_spots, could_fill, could_make_good, count_filled,
+  earns_something, firm_spots, gave_up_nothing, is_as_ordered, is_pairing, is_stricter,
+  leaves_nothing_over, none_is_needlessly_unfilled, offered_audience, paid_for_replacements,
+  serves_better, withholds_nothing,
 }
 import ./pairing { Demand }
 import ./priority { held }
@@ -255,6 +255,7 @@ fn fill_orders(station: Station, edit lines: List<Line>) {
     }
   }
 
+  // An order has what its turns hold, so it's short only if one of them is.
   prove every order in 0..station.orders.size {
     count_filled(lines, order) <= all_spots(turns, order)
       and (count_filled(lines, order) == all_spots(turns, order)
@@ -402,6 +403,8 @@ fn make_good(station: Station, order_index: Size, edit lines: List<Line>) -> Del
     .sorted_by(index => (-station.airings[index].billed, -station.airings[index].audience))
   airings = offers.map(index => station.airings[index])
   awards = replacements.award(order, missed, airings)
+
+  // Every offer was considered, so the awards draw on all the audience that's on offer.
   prove every index in 0..lines.size {
     if is_offer(index, order_index, lines) {
       any offer in offers { offer == index }

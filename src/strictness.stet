@@ -129,6 +129,8 @@ proof fn unfilled_turn_cannot_gain(
   is_rival =
     range_list(0, station.orders.size).map(order => has_rival_turn(order, turns, wanted_by, rank))
   prove every order in 0..station.orders.size { held(filled, order) == count_filled(lines, order) }
+
+  // Whatever the other pairing gives to one of these orders, one of them has already.
   prove every index, taker in other {
     if taker is some(order) and has_rival_turn(order, turns, wanted_by, rank) {
       holders[index] is some(holder) and has_rival_turn(turns[holder].order, turns, wanted_by, rank)
