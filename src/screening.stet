@@ -18,11 +18,13 @@ pub spec fn is_in_date(airing: Airing, day_starts: DayStart, release: Release) -
   is_valid_at(airing.trailer, airing.at, day_starts, release)
 }
 
+// Daylight saving puts a station's clock an hour ahead. This mustn't call Airing.standard_time, or
+// a slip there would change the claims along with the code.
+pub spec fn real_time(airing: Airing) -> Int { airing.at - 3600 * Int(airing.is_daylight_saving) }
+
 pub spec fn is_in_time_order(airings: [Airing]) -> Bool {
   every later in 0..airings.size {
-    every earlier in 0..later {
-      airings[earlier].standard_time() <= airings[later].standard_time()
-    }
+    every earlier in 0..later { real_time(airings[earlier]) <= real_time(airings[later]) }
   }
 }
 
@@ -35,7 +37,7 @@ pub fn is_chronological(airings: [Airing]) -> Bool {
 // No earlier airing is too close to this one, or at the very same time.
 pub spec fn is_spaced(station: Station, index: Int) -> Bool {
   0 <= index < station.airings.size and every earlier in 0..index {
-    station.airings[index].standard_time() - station.airings[earlier].standard_time()
+    real_time(station.airings[index]) - real_time(station.airings[earlier])
       >= max(station.spacing, 1)
   }
 }

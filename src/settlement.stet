@@ -12,7 +12,7 @@ import ./guarantees {
 import ./pairing { Demand }
 import ./priority { held }
 import ./replacements { Objection }
-import ./screening { Fault }
+import ./screening { Fault, real_time }
 
 // An order is named by its index among the station's orders.
 pub type Verdict =
@@ -52,8 +52,7 @@ pub fn settle(station: Station, release: Release) -> Statement {
   claim every later in 0..station.airings.size {
     every earlier in 0..later {
       if earns_something(result.lines[earlier]) and earns_something(result.lines[later]) {
-        station.airings[later].standard_time() - station.airings[earlier].standard_time()
-          >= station.spacing
+        real_time(station.airings[later]) - real_time(station.airings[earlier]) >= station.spacing
       }
     }
   }
