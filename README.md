@@ -93,24 +93,34 @@ billed for a dearer one. Check such credits before you send them.
 These are proved of every station's settlement, from its orders and airings as they were read:
 - Payable and disputed cents add up to the bill, for each airing and in all, and neither is negative.
 - An expired trailer earns no money, fills no order and makes up for none.
-- An airing counts toward at most one order. If it fills one, it has the ordered window, length and
-  trailer, and is paid the rate or what was billed, whichever is less.
-- While an order has fewer spots filled than the bill suggests were aired (the count above, up to its
-  ordered spots), every ordinary airing that fits it and passes step 1 fills it or an order that's at
-  least as strict. Measuring an order's airtime, which decides how strict it is, is only tested.
 - Two airings that are closer than the minimum spacing never both earn.
-- A replacement that counts aired before the opening, at the ordered length, and is paid at most the rate.
+- An airing counts toward at most one order. If it fills one, it's paid the rate or what was billed,
+  whichever is less.
+- If an airing is turned down for its trailer or its spacing, for fitting no order, or as an unsound
+  replacement, that reason is true.
+- A replacement that counts names the order, and aired before the opening at the ordered length. Its
+  trailer is one of the order's, unless all of those had expired.
+- Sound replacements make up an order's missed audience as far as their own goes, at up to one spot's
+  each. One is called unneeded only if its order is owed nothing.
+- A replacement that counts is paid at most the rate, and at least its share, if that much was billed.
+  Together, an order's replacements are paid for the audience that they make up, at the order's cost per
+  viewer, rounded down to a cent. They get less only if each has the rate or all that it was billed.
+- Each order's audience aired, made up and owed adds up to what was ordered, and none is negative.
 
-Given an order's missed spots and its sound replacements, it's also proved that they make up no more
-than the missed audience, and cost no more per viewer than the order. Gathering those is only tested.
+**Checked on every run.** The search for a pairing isn't proved. Its answer has to pass a check, or the
+program stops with no report. It's proved that if it passes:
+- An airing fills only an order whose window, length and trailer it has, and no order gets more spots
+  than we bought.
+- An airing is left over only if every order that it could fill is full.
+- If an order lacks a spot that may not wait, as counted above, every airing that could fill it fills it
+  or an order that's at least as strict. No other pairing could give it more, except at the cost of such
+  an order. That covers every order that's still owed audience.
 
-**Checked on every run.** Each pairing has to pass a check, or the program stops with no report. It's
-proved that if it passes, no spots are overfilled, and no other pairing could fill more of them except
-at the cost of ones that rank higher. The rest of the ranking, such as which spots replacements cover and
-how ties are broken, is only tested, against a model that tries every pairing.
-
-**Only tested:** that no credit comes of pairing airings with the wrong rates, the audience that's
-owed, which trailers a replacement may use, reading the files, and the report with its grand totals.
+**Only tested,** against a model that tries every pairing: that the search passes its check, how ties
+between equally strict orders are broken, that the spots which may wait do so and in what order, and that
+no credit comes of pairing airings with the wrong rates. **Only tested,** by examples: which of an order's
+replacements is used first and which gets what another wasn't billed for, reading and sorting the files,
+and the report with its totals.
 
 100,000 airings on 500 stations take about 2 seconds. The time grows much faster within one station:
 3,000 airings on 300 overlapping orders take about a second, and 15,000 on 1,000 can take over a minute.

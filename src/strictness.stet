@@ -1,4 +1,4 @@
-// Why an order gives way to a more flexible one only once it has its firm spots.
+// Why no order is overfilled, and one gives way only once it has its firm spots.
 
 part of settlement
 
