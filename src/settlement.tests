@@ -23,6 +23,22 @@ test "an order for one trailer is stricter than an order for either" {
   expect verdicts([prime(), final_only], [airing(8, "21:00")]) == [:fills(1)]
 }
 
+test "the days after an order's trailers expire don't make it more flexible" {
+  three_days = samples.order("three days", window(9, 11, "20:00", "23:00"))
+  four_days = samples.order("teaser only", window(9, 12, "20:00", "23:00"))
+  orders = [three_days, Order { ..four_days, trailers: ["teaser"] }]
+  expect verdicts(orders, [Airing { ..airing(9, "21:00"), trailer: "teaser" }]) == [:fills(1)]
+}
+
+test "a trailer that expired before an order began doesn't make it more flexible" {
+  var release = samples.release()
+  release.last_valid_days["reviews"] = samples.march(12).day_number()
+  with_teaser = samples.order("final or teaser", window(10, 11, "20:00", "23:00"))
+  with_reviews = Order { ..with_teaser, id: "final or reviews", trailers: ["final", "reviews"] }
+  station = samples.station([with_reviews, with_teaser], [airing(10, "21:00")])
+  expect settle(station, release).lines[0].verdict == :fills(1)
+}
+
 test "a stricter order leaves an airing to a flexible one if it has another" {
   evening = samples.order("evening", window(8, 8, "16:00", "21:00"))
   expect verdicts([prime(), evening], [airing(8, "20:30"), airing(8, "22:00")])
