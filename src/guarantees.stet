@@ -114,20 +114,48 @@ proof fn counted_so_far(window: Window, day_starts: DayStart, days: Int, seconds
   }
 }
 
-// It has less airtime, or as much and fewer trailers.
-pub spec fn is_stricter(order: Order, other: Order) -> Bool {
-  open_seconds(order.window) < open_seconds(other.window)
-    or (open_seconds(order.window) == open_seconds(other.window)
-      and order.trailers.size < other.trailers.size)
+spec fn is_valid_on(trailer: Str, day: Int, release: Release) -> Bool {
+  release.last_valid_days.get(trailer) is some(last_day) and day <= last_day
 }
 
-// An order whose window is only a part of another's is always the stricter of the two.
-pub proof fn narrower_is_stricter(order: Order, other: Order) {
+// Counts the days from `start` up to `end` on which one of the trailers is valid.
+pub spec fn valid_days(trailers: [Text], start: Int, end: Int, release: Release) -> Int {
+  range_list(start, end)
+    .count(day => any trailer in trailers { is_valid_on(trailer, day, release) })
+}
+
+// The airtime and the trailers that could still fill an order, and then those that it's written
+// for.
+pub spec fn choice(order: Order, release: Release) -> (Int, Int, Int, Int) {
+  window = order.window
+  (
+    valid_days(order.trailers, window.first_day, window.last_day + 1, release)
+      * (window.to - window.from),
+    order.trailers.count(trailer => is_valid_on(trailer, window.first_day, release)),
+    open_seconds(window),
+    order.trailers.size,
+  )
+}
+
+pub spec fn is_stricter(order: Order, other: Order, release: Release) -> Bool {
+  choice(order, release) < choice(other, release)
+}
+
+// Of two orders for the same trailers, one whose window is only a part of the other's is stricter.
+pub proof fn narrower_is_stricter(order: Order, other: Order, release: Release) {
   require other.window.first_day <= order.window.first_day
   require order.window.last_day <= other.window.last_day
   require other.window.from <= order.window.from, order.window.to <= other.window.to
-  require order.window != other.window
-  claim is_stricter(order, other)
+  require order.window != other.window, order.trailers == other.trailers
+  claim is_stricter(order, other, release)
+
+  spec inner = order.window
+  spec outer = other.window
+  prove valid_days(order.trailers, inner.first_day, inner.last_day + 1, release)
+    <= valid_days(order.trailers, outer.first_day, outer.last_day + 1, release)
+  prove choice(order, release).0 <= choice(other, release).0
+  prove choice(order, release).1 <= choice(other, release).1
+  prove open_seconds(inner) < open_seconds(outer)
 }
 
 // It's an ordinary airing that fits the order, and isn't expired or too soon.
@@ -183,7 +211,7 @@ pub spec fn gave_up_nothing(
     if could_fill(index, order, station, release) {
       line.verdict is :fills(filled)
         and station.orders.get(filled) is some(other)
-        and not is_stricter(order, other)
+        and not is_stricter(order, other, release)
     }
   }
 }
@@ -203,10 +231,11 @@ pub spec fn serves_better(
   order_index: Int,
   lines: [Line],
   orders: [Order],
+  release: Release,
 ) -> Bool {
   order = orders.get(order_index) else return false
   held(other, order_index) > count_filled(lines, order_index) and every index, rival in orders {
-    is_stricter(order, rival) or held(other, index) >= count_filled(lines, index)
+    is_stricter(order, rival, release) or held(other, index) >= count_filled(lines, index)
   }
 }
 
@@ -216,7 +245,7 @@ pub spec fn none_is_needlessly_unfilled(lines: [Line], station: Station, release
     every order in 0..station.orders.size {
       if is_pairing(other, station, release)
           and count_filled(lines, order) < firm_spots(order, station, release) {
-        not serves_better(other, order, lines, station.orders)
+        not serves_better(other, order, lines, station.orders, release)
       }
     }
   }

@@ -45,8 +45,14 @@ fn DrawnOrder.last_day(self) -> Int { max(@days.0.date, @days.1.date) }
 fn DrawnOrder.from(self) -> Int { min(@slots.0.hour, @slots.1.hour) }
 fn DrawnOrder.to(self) -> Int { max(@slots.0.hour, @slots.1.hour) + 1 }
 
-fn DrawnOrder.choice(self) -> (Int, Bool) {
-  ((@last_day() - @first_day() + 1) * (@to() - @from()), @only is none)
+// The hours and the trailers that could fill the order, and then those that it's written for.
+fn DrawnOrder.choice(self) -> (Int, Int, Int, Bool) {
+  has_teaser = @only != :final and @first_day() == Day.tuesday.date
+  has_final = @only != :teaser
+  days = @last_day() - @first_day() + 1
+  usable_days = if has_final { days } else { Int(has_teaser) }
+  hours = @to() - @from()
+  (usable_days * hours, Int(has_teaser) + Int(has_final), days * hours, @only is none)
 }
 
 fn DrawnAiring.minute(self) -> Int { (@day.date * 24 + @slot.hour) * 60 + @ten_minutes * 10 }
@@ -238,4 +244,63 @@ test "no pairing that fills the same spots pays more" (
   counts = statement.deliveries.map(delivery => delivery.aired)
   paid = statement.lines.filter(line => line.verdict is :fills(_)).sum(line => line.payable)
   expect possible_counts(orders, airings).get(counts) == paid
+}
+
+// The rest knows no measure of strictness. It lists the airings that could fill each of two orders.
+
+const versions: [Str] = ["teaser", "reviews", "final"]
+
+type Weekday = Int where 8 <= it <= 10
+type EveningHour = Int where 20 <= it <= 21
+
+data Terms {
+  days: (Weekday, Weekday),
+  hours: (EveningHour, EveningHour),
+  accepts: [Bool; 3],
+  rate: Few,
+}
+
+fn Terms.order(self, id: Str) -> Order {
+  (first, last) = (min(@days.0, @days.1), max(@days.0, @days.1))
+  (from, to) = (min(@hours.0, @hours.1), max(@hours.0, @hours.1) + 1)
+  Order {
+    ..samples.order(id, samples.window(first, last, "{from}:00", "{to}:00")),
+    trailers: [0, 1, 2].filter(index => @accepts[index]).map(index => "{versions[index]}"),
+    rate: @rate * 100,
+  }
+}
+
+fn Terms.airings(self, last_valid_days: [Weekday]) -> List<Airing> {
+  var airings = List<Airing>()
+  for index, trailer in versions {
+    if not @accepts[index] { continue }
+    for day in min(@days.0, @days.1)..=min(max(@days.0, @days.1), last_valid_days[index]) {
+      for hour in min(@hours.0, @hours.1)..=max(@hours.0, @hours.1) {
+        airings.push(Airing { ..samples.airing(day, "{hour}:00"), trailer })
+      }
+    }
+  }
+
+  airings
+}
+
+test "an order never loses an airing to one that could take all of its airings and more" (
+  drawn: [Terms; 6],
+  last_valid_days: [Weekday; 3],
+) {
+  var release = samples.release()
+  for index, trailer in versions {
+    release.last_valid_days[trailer] = samples.march(last_valid_days[index]).day_number()
+  }
+
+  for strict in drawn {
+    for flexible in drawn {
+      (few, many) = (strict.airings(last_valid_days), flexible.airings(last_valid_days))
+      if few.size >= many.size or not few.all(airing => many.has(airing)) { continue }
+      for airing in few {
+        station = samples.station([flexible.order("flexible"), strict.order("strict")], [airing])
+        expect settlement.settle(station, release).lines[0].verdict == :fills(1)
+      }
+    }
+  }
 }

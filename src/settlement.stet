@@ -282,7 +282,7 @@ type Turn { order: Size, spots: SpotCount, cover: Int, waits: Bool = false }
 // But spots that replacements cover in full wait until last, as far as the bill suggests that they
 // were missed.
 fn turns_of(station: Station, lines: [Line]) -> List<Turn> {
-  claim are_ranked(result, station.orders)
+  claim every release: Release { are_ranked(result, station.orders, release) }
   claim every index, order in station.orders { all_spots(result, index) == order.spots }
   claim every release: Release {
     if is_screened(lines, station, release) {

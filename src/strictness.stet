@@ -29,10 +29,10 @@ spec fn kept_spots(turns: [Turn], order: Int) -> Int {
 }
 
 // A turn that doesn't wait comes before those of more flexible orders.
-spec fn are_ranked(turns: [Turn], orders: [Order]) -> Bool {
+spec fn are_ranked(turns: [Turn], orders: [Order], release: Release) -> Bool {
   (every turn in turns { turn.order < orders.size }) and every later, turn in turns {
     turn.waits or every earlier in 0..later {
-      not is_stricter(orders[turn.order], orders[turns[earlier].order])
+      not is_stricter(orders[turn.order], orders[turns[earlier].order], release)
     }
   }
 }
@@ -115,10 +115,11 @@ proof fn unfilled_turn_cannot_gain(
   release: Release,
 ) {
   require lines.size == holders.size == station.airings.size, are_filled_by(lines, holders, turns)
-  require are_ranked(turns, station.orders), are_demands_of(demands, turns, station, release)
+  require are_ranked(turns, station.orders, release),
+    are_demands_of(demands, turns, station, release)
   require priority.is_blocked(demands, holders, wanted_by), is_pairing(other, station, release)
   require 0 <= rank < turns.size, not turns[rank].waits, held(holders, rank) != turns[rank].spots
-  claim not serves_better(other, turns[rank].order, lines, station.orders)
+  claim not serves_better(other, turns[rank].order, lines, station.orders, release)
 
   filled = holders.map(holder => if holder is some(at) and turns.get(at) is some(turn) {
     some(turn.order)
@@ -156,7 +157,8 @@ proof fn best_turns_are_best_orders(
   release: Release,
 ) {
   require lines.size == holders.size == station.airings.size, are_filled_by(lines, holders, turns)
-  require are_ranked(turns, station.orders), are_demands_of(demands, turns, station, release)
+  require are_ranked(turns, station.orders, release),
+    are_demands_of(demands, turns, station, release)
   require priority.has_no_way_out(demands, holders)
   require every order in 0..station.orders.size {
     count_filled(lines, order) >= firm_spots(order, station, release)
@@ -172,7 +174,7 @@ proof fn best_turns_are_best_orders(
             and is_pairing(other, station, release)
             and not turn.waits
             and held(holders, rank) != turn.spots {
-          not serves_better(other, turn.order, lines, station.orders)
+          not serves_better(other, turn.order, lines, station.orders, release)
         }
       }
     }
