@@ -17,7 +17,8 @@
 
 ## Other rules
 - The stricter of two orders is the one with less airtime to choose from, and then the one that accepts
-  fewer trailers.
+  fewer trailers. Days after all of an order's trailers have expired don't count, and nor does a trailer
+  that expired before the order began. If that leaves a tie, they're counted after all.
 - Of equally strict spots, the one with less replacement audience on offer is filled first, then the
   one with the higher rate, and then the one whose order's id sorts first.
 - An unpaid airing counts for spacing, since viewers saw it. Spacing is judged from the log alone, and

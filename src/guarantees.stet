@@ -114,7 +114,7 @@ proof fn counted_so_far(window: Window, day_starts: DayStart, days: Int, seconds
   }
 }
 
-spec fn is_valid_on(trailer: Str, day: Int, release: Release) -> Bool {
+pub spec fn is_valid_on(trailer: Str, day: Int, release: Release) -> Bool {
   release.last_valid_days.get(trailer) is some(last_day) and day <= last_day
 }
 

@@ -5,9 +5,9 @@ part deliveries, strictness
 import ./campaign { Airing, Audience, Cents, Order, Release, SpotCount, Station }
 import ./guarantees {
   adds_up, are_justified, audience_made_up, billed_spots, could_fill, could_make_good, count_filled,
-  earns_something, firm_spots, gave_up_nothing, is_as_ordered, is_pairing, is_stricter,
-  leaves_nothing_over, none_is_needlessly_unfilled, offered_audience, paid_for_replacements,
-  serves_better, withholds_nothing,
+  earns_something, firm_spots, gave_up_nothing, is_as_ordered, is_pairing, is_stricter, is_valid_on,
+  valid_days, leaves_nothing_over, none_is_needlessly_unfilled, offered_audience,
+  paid_for_replacements, serves_better, withholds_nothing,
 }
 import ./pairing { Demand }
 import ./priority { held }
@@ -116,7 +116,7 @@ pub fn settle(station: Station, release: Release) -> Statement {
   }
 
   prove is_screened(lines, station, release)
-  fill_orders(station, edit lines)
+  fill_orders(station, release, edit lines)
   var deliveries = List<Delivery>()
   spec paired = lines
   for order in 0..station.orders.size {
@@ -168,8 +168,38 @@ fn screen(station: Station, index: Size, release: Release) -> Verdict {
   }
 }
 
-// A stricter order has less. If all that fits one order fits another too, the first has no more.
-fn flexibility(order: Order) -> (Int, Int) { (order.window.airtime(), order.trailers.size) }
+// A stricter order has less airtime, and then fewer trailers. What has expired can't fill it, and
+// so only breaks ties.
+fn flexibility(order: Order, release: Release) -> (Int, Int, Int, Int) {
+  claim result == guarantees.choice(order, release)
+
+  window = order.window
+  var usable_days = 0, usable_trailers = 0
+  for index, trailer in order.trailers {
+    invariant 0 <= usable_days <= window.last_day + 1 - window.first_day
+    invariant every day in window.first_day..=window.last_day {
+      (day < window.first_day + usable_days)
+        == any seen in order.trailers[..index] { is_valid_on(seen, day, release) }
+    }
+
+    invariant usable_trailers
+      == order.trailers[..index].count(seen => is_valid_on(seen, window.first_day, release))
+
+    last_day = release.last_valid_days.get(trailer) else continue
+    if last_day < window.first_day { continue }
+    usable_days = max(usable_days, min(last_day, window.last_day) - window.first_day + 1)
+    usable_trailers += 1
+  }
+
+  proof count_valid_days(
+    order.trailers,
+    window.first_day,
+    window.last_day + 1,
+    usable_days,
+    release,
+  )
+  (usable_days * (window.to - window.from), usable_trailers, window.airtime(), order.trailers.size)
+}
 
 fn candidates_for(order: Order, station: Station, lines: [Line]) -> List<Size> {
   claim result == range_list(0, station.airings.size)
@@ -192,40 +222,32 @@ fn candidates_for(order: Order, station: Station, lines: [Line]) -> List<Size> {
   candidates
 }
 
-fn fill_orders(station: Station, edit lines: List<Line>) {
+fn fill_orders(station: Station, release: Release, edit lines: List<Line>) {
   require lines.size == station.airings.size
   proved require every line in lines { not earns_something(line) }
   claim is_unsettled_from(0, lines)
   claim every index, order in station.orders { count_filled(lines, index) <= order.spots }
-  claim every release: Release {
-    if is_screened(old lines, station, release) {
-      every index, order in station.orders {
-        count_filled(lines, index) == order.spots
-          or leaves_nothing_over(order, lines, station, release)
-      }
+  claim if is_screened(old lines, station, release) {
+    every index, order in station.orders {
+      count_filled(lines, index) == order.spots
+        or leaves_nothing_over(order, lines, station, release)
     }
   }
 
-  claim every release: Release {
-    if are_justified(old lines, station, release) { are_justified(lines, station, release) }
-  }
+  claim if are_justified(old lines, station, release) { are_justified(lines, station, release) }
 
-  claim every release: Release {
-    if is_screened(old lines, station, release) {
-      every index, order in station.orders {
-        count_filled(lines, index) >= firm_spots(index, station, release)
-          or gave_up_nothing(order, lines, station, release)
-      }
+  claim if is_screened(old lines, station, release) {
+    every index, order in station.orders {
+      count_filled(lines, index) >= firm_spots(index, station, release)
+        or gave_up_nothing(order, lines, station, release)
     }
   }
 
-  claim every release: Release {
-    if is_screened(old lines, station, release) {
-      none_is_needlessly_unfilled(lines, station, release)
-    }
+  claim if is_screened(old lines, station, release) {
+    none_is_needlessly_unfilled(lines, station, release)
   }
 
-  turns = turns_of(station, lines)
+  turns = turns_of(station, release, lines)
   demands = turns.map(turn => {
     order = station.orders[turn.order]
     Demand {
@@ -266,10 +288,8 @@ fn fill_orders(station: Station, edit lines: List<Line>) {
     turns_add_up(holders, turns, order, turns.size)
   }
 
-  prove every release: Release {
-    if is_screened(old lines, station, release) {
-      none_is_needlessly_unfilled(lines, station, release)
-    }
+  prove if is_screened(old lines, station, release) {
+    none_is_needlessly_unfilled(lines, station, release)
   } by {
     best_turns_are_best_orders(lines, holders, turns, demands, station, release)
   }
@@ -281,14 +301,12 @@ type Turn { order: Size, spots: SpotCount, cover: Int, waits: Bool = false }
 // The strictest orders come first, and among equals those with the least cover, then the dearest.
 // But spots that replacements cover in full wait until last, as far as the bill suggests that they
 // were missed.
-fn turns_of(station: Station, lines: [Line]) -> List<Turn> {
-  claim every release: Release { are_ranked(result, station.orders, release) }
+fn turns_of(station: Station, release: Release, lines: [Line]) -> List<Turn> {
+  claim are_ranked(result, station.orders, release)
   claim every index, order in station.orders { all_spots(result, index) == order.spots }
-  claim every release: Release {
-    if is_screened(lines, station, release) {
-      every order in 0..station.orders.size {
-        kept_spots(result, order) == firm_spots(order, station, release)
-      }
+  claim if is_screened(lines, station, release) {
+    every order in 0..station.orders.size {
+      kept_spots(result, order) == firm_spots(order, station, release)
     }
   }
 
@@ -296,11 +314,9 @@ fn turns_of(station: Station, lines: [Line]) -> List<Turn> {
   for index, order in station.orders {
     invariant every turn in turns { turn.order < index }
     invariant every done in 0..index { all_spots(turns, done) == station.orders[done].spots }
-    invariant every release: Release {
-      if is_screened(lines, station, release) {
-        every done in 0..index {
-          kept_spots(turns, done) == firm_spots(done, station, release)
-        }
+    invariant if is_screened(lines, station, release) {
+      every done in 0..index {
+        kept_spots(turns, done) == firm_spots(done, station, release)
       }
     }
 
@@ -309,7 +325,7 @@ fn turns_of(station: Station, lines: [Line]) -> List<Turn> {
 
   turns.sorted_by(turn => {
     order = station.orders[turn.order]
-    (turn.waits, flexibility(order), turn.cover, -order.rate)
+    (turn.waits, flexibility(order, release), turn.cover, -order.rate)
   })
 }
 

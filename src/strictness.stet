@@ -28,6 +28,19 @@ spec fn kept_spots(turns: [Turn], order: Int) -> Int {
   turns.sum(turn => if turn.order == order and not turn.waits { turn.spots } else { 0 })
 }
 
+// The days on which one of the trailers is valid are the first so many from `start`.
+proof fn count_valid_days(trailers: [Text], start: Int, end: Int, days: Int, release: Release) {
+  require start <= end, days >= 0
+  require every day in start..end {
+    (day < start + days) == any trailer in trailers { is_valid_on(trailer, day, release) }
+  }
+
+  decreases end - start
+  claim valid_days(trailers, start, end, release) == min(days, end - start)
+
+  if start < end { count_valid_days(trailers, start, end - 1, days, release) }
+}
+
 // A turn that doesn't wait comes before those of more flexible orders.
 spec fn are_ranked(turns: [Turn], orders: [Order], release: Release) -> Bool {
   (every turn in turns { turn.order < orders.size }) and every later, turn in turns {
