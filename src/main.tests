@@ -153,6 +153,22 @@ test "bad input names its file, and prints no report" with scenarios {
   })
 }
 
+test "a time after the calendar's last day is refused" with scenarios {
+  with_example(() => {
+    write_file("log.csv", "{log_header}\nKAAA,1,9999-12-31,23:59:59,30,final,1,,")
+    expect spots("log.csv").stdout.contains("9999-12-31 23:59:59")
+
+    write_file("log.csv", "{log_header}\nKAAA,1,9999-12-31,24:00,30,final,1,,")
+    expect spots("log.csv") == CommandResult {
+      exit_code: 1,
+      stderr: "spots: log.csv: line 2: the time is after the year 9999\n",
+    }
+
+    expect run_command("--opening 9999-12-31 --first-show 23:59:59 film kaaa.csv").exit_code == 0
+    expect run_command("--opening 9999-12-31 --first-show 24:00 film kaaa.csv").exit_code == 2
+  })
+}
+
 test "the command line needs an opening date and a log" with scenarios {
   with_example(() => {
     expect spots("").exit_code == 2
