@@ -9,8 +9,9 @@ pub const minute = 60
 pub const hour = 60 * minute
 pub const whole_day = 24 * hour
 
-// Seconds since 1970-01-01 00:00 on a station's clock. The range covers every Date.
-pub type LocalTime = Int where -(1 << 40) <= it <= 1 << 40
+// Seconds since 1970-01-01 00:00 on a station's clock. The range is that of a DayNumber, from
+// the year 0 to 9999, so that every time has a date to print.
+pub type LocalTime = Int where -719_528 * whole_day <= it < 2_932_897 * whole_day
 
 // When a station's broadcast day starts, in seconds after midnight.
 pub type DayStart = Int where 0 <= it < whole_day
@@ -47,7 +48,11 @@ fn read_sixtieths(digits: Str) -> Int? {
 }
 
 // Counts this time from the midnight that begins a calendar date.
-pub fn ClockTime.on(self, date: Date) -> LocalTime { date.day_number() * whole_day + @seconds }
+pub fn ClockTime.on(self, date: Date) -> LocalTime {
+  claim never panics
+
+  date.day_number() * whole_day + @seconds
+}
 
 // The broadcast day that a time belongs to.
 pub fn day_of(at: LocalTime, day_starts: DayStart) -> Int {
@@ -89,6 +94,8 @@ pub fn Window.has(self, at: LocalTime, day_starts: DayStart) -> Bool {
 }
 
 pub fn Window.first_opens(self, day_starts: DayStart) -> LocalTime {
+  claim never panics
+
   @first_day * whole_day + day_starts + @from
 }
 

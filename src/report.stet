@@ -200,5 +200,7 @@ fn money(cents: Int) -> Text { Amount.units(cents).text().with_commas() }
 
 // The calendar date and the time on the clock.
 fn when(at: LocalTime) -> Text {
+  claim never panics
+
   "{Date.from_day_number(at.floor_div(whole_day))} {ClockTime { seconds: at.floor_mod(whole_day) }}"
 }
