@@ -44,6 +44,7 @@
 - An unknown trailer or `replaces` in a log is disputed. An unknown station, an unknown trailer in an
   order, or a repeated id stops the run.
 - An order has to begin before the opening, and its hours can't cross the start of a broadcast day.
+- A time after the year 9999, such as 24:00 on 9999-12-31, stops the run.
 - The order of rows and of log files makes no difference.
 - A spot costs at most 42,949,672.95 and has at most 4,294,967,295 viewers, and an order has at most a
   million spots. Nothing is negative. These limits keep the arithmetic exact.

@@ -47,11 +47,11 @@ fn read_sixtieths(digits: Str) -> Int? {
   if digits.size == 2 and number < 60 { Int(number) } else { none }
 }
 
-// Counts this time from the midnight that begins a calendar date.
-pub fn ClockTime.on(self, date: Date) -> LocalTime {
+// Counts this time from the midnight that begins a calendar date. It's none after the year 9999.
+pub fn ClockTime.on(self, date: Date) -> LocalTime? {
   claim never panics
 
-  date.day_number() * whole_day + @seconds
+  LocalTime.of(date.day_number() * whole_day + @seconds)
 }
 
 // The broadcast day that a time belongs to.
@@ -93,7 +93,7 @@ pub fn Window.has(self, at: LocalTime, day_starts: DayStart) -> Bool {
     and @from <= (at - day_starts).floor_mod(whole_day) < @to
 }
 
-pub fn Window.first_opens(self, day_starts: DayStart) -> LocalTime {
+pub fn Window.first_opens(self, day_starts: DayStart) -> Int {
   claim never panics
 
   @first_day * whole_day + day_starts + @from

@@ -146,9 +146,10 @@ fn Campaign.add_airing(edit self, row: LogRow) {
   }
 
   edit station = @stations.get(row.station) else fail unknown_station(row.station)
+  at = row.time.on(row.date) else fail mistake("the time is after the year 9999")
   station.airings.push(Airing {
     id: row.airing,
-    at: row.time.on(row.date),
+    at,
     is_daylight_saving: row.daylight_saving else false,
     seconds: row.seconds,
     trailer: row.trailer,

@@ -2,7 +2,7 @@ import cli
 import io
 import system
 import time { Date }
-import ./broadcast { ClockTime, hour }
+import ./broadcast { ClockTime, LocalTime, hour }
 import ./input { Campaign, InputError }
 import ./report { Account }
 import ./settlement
@@ -37,8 +37,8 @@ fn bad_file(name: Str, problem: Str) -> BadFile {
   BadFile { message: system.unquoted_line("{name}: {problem}") }
 }
 
-fn load(options: Options) -> Campaign {
-  var campaign = Campaign(options.first_show.on(options.opening))
+fn load(options: Options, opening: LocalTime) -> Campaign {
+  var campaign = Campaign(opening)
   folder = options.campaign.path()
   name = options.campaign.text().trim_suffix("/")
   load_file("{folder}/stations.csv", "{name}/stations.csv", text => campaign.add_stations(text))
@@ -53,7 +53,10 @@ fn load(options: Options) -> Campaign {
 
 fn main() -> u8 {
   options = cli.read<Options>("spots") catch e { return cli.report(e) }
-  campaign = load(options) catch e { return io.report(1, "spots: {e.message}") }
+  opening = options.first_show.on(options.opening)
+    else return cli.report(cli.invalid("spots", "the opening is after the year 9999"))
+
+  campaign = load(options, opening) catch e { return io.report(1, "spots: {e.message}") }
   accounts = campaign.sorted_stations()
     .map(station => Account { station, statement: settlement.settle(station, campaign.release) })
 

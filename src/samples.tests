@@ -10,7 +10,7 @@ pub fn march(day: Int) -> Date { Date.of(2027, 3, day) else panic("not a day in 
 
 pub fn clock(text: Str) -> ClockTime { ClockTime.read(text) else panic("not a time") }
 
-pub fn at(day: Int, text: Str) -> LocalTime { clock(text).on(march(day)) }
+pub fn at(day: Int, text: Str) -> LocalTime { clock(text).on(march(day)) else panic("not in 2027") }
 
 pub fn window(first_day: Int, last_day: Int, from: Str, to: Str) -> Window {
   Window(march(first_day), march(last_day), clock(from), clock(to), six_am)
