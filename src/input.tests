@@ -76,6 +76,13 @@ test "a spreadsheet's habits make no difference" {
   expect read(log_csv: saved) == read()
 }
 
+test "only a column that we read may not be repeated" {
+  [header, row] = log.lines() else panic("the log has one row")
+  expect read(log_csv: "{header},Comment,Comment\n{row},a,b") == read()
+  expect refusal(() => read(log_csv: "{header},{each("billed", " Billed")}\n{row},1"))
+    == "line 1: two columns have the same name"
+}
+
 test "nothing may be listed twice" {
   expect refusal(() => read(stations_csv: stations + stations.lines()[1]))
     == "line 3: station KAAA is listed twice"
