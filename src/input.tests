@@ -83,6 +83,45 @@ test "only a column that we read may not be repeated" {
     == "line 1: two columns have the same name"
 }
 
+table Heading | cell: Str {
+  blank       | ""
+  space       | " "
+  note        | "note"
+  capitals    | "NOTE"
+  numbered    | "1 note"
+  two_lines   | "\"agency\nnote, if any\""
+}
+
+type Place = Int where 0 <= it <= 11
+data OtherColumn { place: Place, heading: Heading, cell: Text }
+
+fn with_columns(text: Str, others: [OtherColumn]) -> Text {
+  var rows = List<Text>()
+  for index, line in text.lines() {
+    var cells: List<Text> = line.split(',').map(cell => "{cell}")
+    for other in others {
+      quoted = "\"{other.cell.replace("\"", "\"\"")}\""
+      cells.insert(
+        min(other.place, cells.size),
+        if index == 0 { other.heading.cell } else { quoted },
+      )
+    }
+
+    rows.push(cells.join(","))
+  }
+
+  rows.join("\n")
+}
+
+test "other columns make no difference to any file" (others: List<OtherColumn>) {
+  expect read() == read(
+    with_columns(stations, others),
+    with_columns(trailers, others),
+    with_columns(orders, others),
+    with_columns(log, others),
+  )
+}
+
 test "nothing may be listed twice" {
   expect refusal(() => read(stations_csv: stations + stations.lines()[1]))
     == "line 3: station KAAA is listed twice"
