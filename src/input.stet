@@ -167,9 +167,28 @@ fn malformed(e: csv.ParseError) -> InputError { mistake("line {e.line}: {e.kind.
 
 const optional_columns: [Str] = ["daylight_saving"]
 
+fn column_name(heading: Str) -> Text { heading.trim().lower_ascii() }
+
+// The reader refuses any repeated heading, so this numbers those that we don't read.
+fn number_other_columns<Row: csv.Csv>(text: Str) -> Text {
+  var header = csv.reader(text, ',')
+  if not header.next() { return text }
+
+  var changes = List<csv.Change>()
+  for column, heading in header.row {
+    if csv.column_names<Row>().has(column_name(heading)) { continue }
+    changes.push(:set(header.row_number, column, "{column} {heading}"))
+  }
+
+  csv.with_changes(text, csv.Writer.for_programs(','), changes) catch csv.MissingRow(_) {
+    panic("the header was just read")
+  }
+}
+
 fn each_row<Row: csv.Csv + Owned>(text: Str, handle: fn(Row) fails InputError) {
-  var reader = csv.named_reader(text, ',') catch e { fail malformed(e) }
-  reader.rename_columns(name => name.trim().lower_ascii()) catch e { fail malformed(e) }
+  numbered = number_other_columns<Row>(text) catch e { fail malformed(e) }
+  var reader = csv.named_reader(numbered, ',') catch e { fail malformed(e) }
+  reader.rename_columns(column_name) catch e { fail malformed(e) }
 
   // Without this, an empty file would pass for a log in which nothing aired.
   for name in csv.column_names<Row>() {

@@ -122,6 +122,12 @@ test "other columns make no difference to any file" (others: List<OtherColumn>) 
   )
 }
 
+test "a mistake has its own line's number, after blank lines and a heading of two lines" {
+  [header, row] = log.lines() else panic("the log has one row")
+  saved = "\u{feff}\r\n\"a\r\nnote\",{header}\r\n,{row}\r\n,{row}\r\n"
+  expect refusal(() => read(log_csv: saved)) == "line 5: KAAA already has an airing a1"
+}
+
 test "nothing may be listed twice" {
   expect refusal(() => read(stations_csv: stations + stations.lines()[1]))
     == "line 3: station KAAA is listed twice"
