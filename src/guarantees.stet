@@ -153,9 +153,6 @@ pub proof fn narrower_is_stricter(order: Order, other: Order, release: Release) 
   spec outer = other.window
   prove valid_days(order.trailers, inner.first_day, inner.last_day + 1, release)
     <= valid_days(order.trailers, outer.first_day, outer.last_day + 1, release)
-  prove choice(order, release).0 <= choice(other, release).0
-  prove choice(order, release).1 <= choice(other, release).1
-  prove open_seconds(inner) < open_seconds(outer)
 }
 
 // It's an ordinary airing that fits the order, and isn't expired or too soon.

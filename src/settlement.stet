@@ -177,6 +177,8 @@ fn flexibility(order: Order, release: Release) -> (Int, Int, Int, Int) {
   var usable_days = 0, usable_trailers = 0
   for index, trailer in order.trailers {
     invariant 0 <= usable_days <= window.last_day + 1 - window.first_day
+
+    // Trailers only expire, so the usable days are the window's first ones.
     invariant every day in window.first_day..=window.last_day {
       (day < window.first_day + usable_days)
         == any seen in order.trailers[..index] { is_valid_on(seen, day, release) }
@@ -284,7 +286,6 @@ fn fill_orders(station: Station, release: Release, edit lines: List<Line>) {
       and (count_filled(lines, order) >= kept_spots(turns, order)
         or has_unfilled_turn(holders, turns, order))
   } by {
-    fills_are_held(lines, holders, turns, order)
     turns_add_up(holders, turns, order, turns.size)
   }
 

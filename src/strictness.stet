@@ -91,11 +91,6 @@ proof fn turns_add_up(holders: [Size?], turns: [Turn], order: Int, end: Int) {
   if end > 0 { turns_add_up(holders, turns, order, end - 1) }
 }
 
-proof fn fills_are_held(lines: [Line], holders: [Size?], turns: [Turn], order: Int) {
-  require lines.size == holders.size, are_filled_by(lines, holders, turns)
-  claim count_filled(lines, order) == held_by_order(holders, turns, order, turns.size)
-}
-
 // Each turn's demand is for its spots, and has every airing that could fill its order.
 spec fn are_demands_of(
   demands: [Demand],
