@@ -2,8 +2,16 @@
 
 ## Open questions
 - **Should the bill also break ties between equally strict orders?** Today it doesn't. If orders at
-  2,500.00 and 400.00 share a window, and only the first has a replacement, an airing that's billed
-  2,500.00 fills the second, and we request a credit of 2,100.00.
+  2,500.00 and 400.00 share a window, and only the first has a replacement, even for one viewer, an
+  airing that's billed 2,500.00 fills the second, and we request a credit of 2,100.00. With no
+  replacement, an airing that's billed 400.00 fills the first, and the second's audience is owed.
+- **Should a doubtful `daylight_saving` stop the run?** Today a blank cell or a missing or misspelled
+  column means no. So if 20:00 says `yes` and 20:05 is blank, they count as 65 minutes apart, and both are paid.
+- **Is a spot that starts before the last one has ended too soon?** Today only the spacing decides. With a
+  spacing of 0, 30-second spots at 21:00:00 and 21:00:05 are both paid.
+- **Should a tiny replacement be paid for a free one's audience?** Today it is. One with a single viewer
+  that's billed 2,500.00 is paid in full if a free one makes up the rest. Otherwise we'd request a credit
+  whenever a station bills one of two small spots and runs the other free.
 
 ## Rules that must always hold
 1. An airing fulfills at most one order, and only one that it fits. No order gets more spots than we bought.

@@ -69,7 +69,8 @@ shows each. Columns may be in any order, and others are ignored. Write dates as 
    station's previous airing.
 2. Ordinary airings are paired with orders by window, length and trailer. Stricter orders come first,
    apart from spots that wait until last (see below). Each airing is paid its order's rate or what was
-   billed, whichever is less.
+   billed, whichever is less. The stricter order is the one with less airtime before its trailers expire,
+   and then the one with fewer trailers.
 3. Replacements make up for what their order still misses. One has to air before the opening, with the
    ordered length and trailer. It counts for its audience, up to one spot's, and earns that share of
    the rate. Several small ones can add up.
@@ -118,9 +119,10 @@ program stops with no report. It's proved that if it passes:
 
 **Only tested,** against a model that tries every pairing: that the search passes its check, how ties
 between equally strict orders are broken, that the spots which may wait do so and in what order, and that
-no credit comes of pairing airings with the wrong rates. **Only tested,** by examples: which of an order's
-replacements is used first and which gets what another wasn't billed for, reading and sorting the files,
-and the report with its totals.
+no credit comes of pairing airings with the wrong rates. **Only tested,** on generated orders: that one counts
+as stricter if another could take all of its airings and more. **Only tested,** by examples: which
+of an order's replacements is used first and which gets what another wasn't billed for, reading and sorting
+the files, and the report with its totals.
 
 100,000 airings on 500 stations take about 2 seconds. The time grows much faster within one station:
-3,000 airings on 300 overlapping orders take about a second, and 15,000 on 1,000 can take over a minute.
+3,000 airings on 300 overlapping orders take about a second, and 15,000 on 1,000 take from 10 seconds to over a minute.
