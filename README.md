@@ -119,10 +119,11 @@ program stops with no report. It's proved that if it passes:
 
 **Only tested,** against a model that tries every pairing: that the search passes its check, how ties
 between equally strict orders are broken, that the spots which may wait do so and in what order, and that
-no credit comes of pairing airings with the wrong rates. **Only tested,** on generated orders: that one counts
+no other way of filling the same spots would pay more. **Only tested,** on generated orders: that one counts
 as stricter if another could take all of its airings and more. **Only tested,** by examples: which
 of an order's replacements is used first and which gets what another wasn't billed for, reading and sorting
 the files, and the report with its totals.
 
 100,000 airings on 500 stations take about 2 seconds. The time grows much faster within one station:
-3,000 airings on 300 overlapping orders take about a second, and 15,000 on 1,000 take from 10 seconds to over a minute.
+3,000 airings on 300 overlapping orders take about a second, and 15,000 on 1,000 take from 10 seconds to
+over a minute.
