@@ -1,17 +1,7 @@
 # Notes
 
 ## Open questions
-- **Should the bill also break ties between equally strict orders?** Today it doesn't. If orders at
-  2,500.00 and 400.00 share a window, and only the first has a replacement, even for one viewer, an
-  airing that's billed 2,500.00 fills the second, and we request a credit of 2,100.00. With no
-  replacement, an airing that's billed 400.00 fills the first, and the second's audience is owed.
-- **Should a doubtful `daylight_saving` stop the run?** Today a blank cell or a missing or misspelled
-  column means no. So if 20:00 says `yes` and 20:05 is blank, they count as 65 minutes apart, and both are paid.
-- **Is a spot that starts before the last one has ended too soon?** Today only the spacing decides. With a
-  spacing of 0, 30-second spots at 21:00:00 and 21:00:05 are both paid.
-- **Should a tiny replacement be paid for a free one's audience?** Today it is. One with a single viewer
-  that's billed 2,500.00 is paid in full if a free one makes up the rest. Otherwise we'd request a credit
-  whenever a station bills one of two small spots and runs the other free.
+None.
 
 ## Rules that must always hold
 1. An airing fulfills at most one order, and only one that it fits. No order gets more spots than we bought.
@@ -22,16 +12,24 @@
 5. We never pay for two airings on one station that are closer together than its minimum spacing.
 6. We never pay more than the ordered rate, and we pay for replacements only as far as they deliver
    missed audience before opening night.
+7. We never chase audience that could still air as ordered. Unless the clocks change, no later ordinary
+   airings leave an order owed less than `--as-of` showed as missed.
+8. Missed and to come add up to the audience owed, and neither is negative.
+9. With `--as-of`, a valid row for an airing after its station's logged-through day changes nothing.
+10. A replacement that airs as asked, after the `--as-of` day, is never turned down for its length or its
+    trailer, or for being late.
 
 ## Other rules
 - The stricter of two orders is the one with less airtime to choose from, and then the one that accepts
   fewer trailers. Days after all of an order's trailers have expired don't count, and nor does a trailer
   that expired before the order began. If that leaves a tie, they're counted after all.
 - Of equally strict spots, the one with less replacement audience on offer is filled first, then the
-  one with the higher rate, and then the one whose order's id sorts first.
+  one with the higher rate, and then the one whose order's id sorts first. The bill doesn't break the tie.
 - An unpaid airing counts for spacing, since viewers saw it. Spacing is judged from the log alone, and
   the later of two close airings is the one disputed, whichever orders they fit. So with 15 minutes'
   spacing, of 20:00, 20:10 and 20:20 only the first can be paid.
+- Only the spacing decides whether a spot is too soon, even if the one before it hasn't ended.
+- `daylight_saving` marks are taken on trust. A blank cell, or a missing or misspelled column, means no.
 - A trailer's last valid date is a broadcast day, so one that's valid through Thursday still earns at
   01:00 on Friday morning.
 - Audience isn't guaranteed for a spot that aired as ordered. It counts in full, even if its window runs
@@ -46,9 +44,24 @@
 - A replacement with a blank or zero audience earns nothing.
 - Replacements are used from the highest billed down, then by the larger audience. What one earns but
   wasn't billed for goes to the others that count for the same order. Shares round down to a cent.
+  So one with a single viewer is paid in full if a free one makes up the rest.
 - Of two airings at the same second, the one whose id sorts later is too close, even with a spacing of 0.
-- The program doesn't know today's date. A spot that isn't in the logs is owed, even if its window is
-  still to come or its station's log wasn't given.
+- A spot that isn't in the logs is owed, even if its window is still to come or its station's log wasn't
+  given. `--as-of` splits what's owed into missed and to come.
+- With `--as-of DATE`, a station is logged through that broadcast day, or through its `logged_through` if
+  that's earlier. Later airings are checked for bad input, then left out. A bad `logged_through` stops
+  the run even without the option.
+- An order's usable days are those on which one of its trailers is valid, and those after the
+  logged-through day are left. Its room is its daily hours divided by the spacing, rounded up, times its
+  usable days left. A spacing of 0 counts as one second, and clock changes and other airings are ignored.
+- Missed is what an order would be owed if every order also had its room in later airings that fit it
+  alone. Those may free a real airing for another order, but only real ones decide how many spots may wait.
+- Behind is a station's audience owed less what isn't yet due, or zero. For each order, that's its whole
+  audience times the share of its usable days that are left, rounded down. The total sums the stations'.
+- We ask for as many replacements as cover the missed audience, with the trailer that stays valid longest
+  of those that one could use on the day after DATE, and then the first by name. They have to air before
+  the opening and before that trailer expires. It's too late if there's no such trailer, or if that day
+  doesn't start before the opening.
 - An unknown trailer or `replaces` in a log is disputed. An unknown station, an unknown trailer in an
   order, or a repeated id stops the run.
 - An order has to begin before the opening, and its hours can't cross the start of a broadcast day.
