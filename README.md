@@ -88,6 +88,14 @@ airing is billed 2,400.00, it goes to the anytime order too, and whatever is abo
 requested as a credit. So is the difference when a stricter but cheaper order keeps an airing that was
 billed for a dearer one. Check such credits before you send them.
 
+Three more limits to know of:
+- **The bill doesn't break ties between equally strict orders.** If orders at 2,500.00 and 400.00 share a
+  window, and only the first has a replacement, even for one viewer, an airing that's billed 2,500.00
+  fills the second, and the report asks for a credit of 2,100.00.
+- **`daylight_saving` marks are taken on trust.** A blank cell, or a missing or misspelled column, means
+  no. So if 20:00 says `yes` and 20:05 is blank, they count as 65 minutes apart, and both are paid.
+- **A spacing of 0 allows spots that overlap.** 30-second spots at 21:00:00 and 21:00:05 are both paid.
+
 [NOTES.md](NOTES.md) has the finer rules, and any open questions.
 
 ## What's proved
