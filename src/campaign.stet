@@ -43,11 +43,21 @@ pub data Station {
   name: Text,
   day_starts: DayStart,
   spacing: Size,  // The fewest seconds from one airing's start to the next one's.
+  logged_through: DayNumber? = none,  // The last broadcast day that its log covers, if it's known.
   orders: List<Order> = [],
   airings: List<Airing> = [],
 }
 
 pub fn Station.billed(self) -> Int { @airings.sum(airing => airing.billed) }
+
+pub fn Station.last_logged_day(self, as_of: DayNumber) -> DayNumber {
+  min(@logged_through else as_of, as_of)
+}
+
+pub fn Station.drop_unlogged_airings(edit self, as_of: DayNumber) {
+  (last_day, day_starts) = (@last_logged_day(as_of), @day_starts)
+  @airings.retain(airing => broadcast.day_of(airing.at, day_starts) <= last_day)
+}
 
 // What holds for every station.
 pub data Release {

@@ -34,7 +34,13 @@ type Name = Text where not it.is_empty(), "can't be blank"
 type Price = Decimal(2) where 0 <= it <= 42_949_672.95  // The range of Cents.
 type Seconds = Int where it >= 1
 
-data StationRow { station: Name, day_starts: ClockTime, spacing_minutes: u32 }
+data StationRow {
+  station: Name,
+  day_starts: ClockTime,
+  spacing_minutes: u32,
+  logged_through: Date?,
+}
+
 StationRow is csv.Csv
 
 pub fn Campaign.add_stations(edit self, text: Str) {
@@ -43,7 +49,8 @@ pub fn Campaign.add_stations(edit self, text: Str) {
     day_starts =
       DayStart.of(row.day_starts.seconds) else fail mistake("day_starts must be before 24:00")
     spacing = Int(row.spacing_minutes) * broadcast.minute
-    @stations[row.station] = Station { name: row.station, day_starts, spacing }
+    logged_through = row.logged_through.map(date => date.day_number())
+    @stations[row.station] = Station { name: row.station, day_starts, spacing, logged_through }
   })
 }
 
@@ -165,7 +172,7 @@ fn unknown_station(name: Str) -> InputError { mistake("station \"{name}\" isn't 
 
 fn malformed(e: csv.ParseError) -> InputError { mistake("line {e.line}: {e.kind.message()}") }
 
-const optional_columns: [Str] = ["daylight_saving"]
+const optional_columns: [Str] = ["daylight_saving", "logged_through"]
 
 fn column_name(heading: Str) -> Text { heading.trim().lower_ascii() }
 

@@ -169,6 +169,17 @@ test "a broadcast day has to start before midnight" {
     == "line 2: day_starts must be before 24:00"
 }
 
+fn logged_through(cell: Str) -> Station {
+  read(stations_csv: "station,day_starts,spacing_minutes,logged_through\nKAAA,06:00,15,{cell}")
+}
+
+test "a station may say how far it's logged" {
+  expect logged_through("2027-03-08").logged_through == samples.march(8).day_number()
+  expect logged_through(each("", " ")) == read()
+  expect refusal(() => logged_through(each("2027-02-30", "Monday")))
+    .starts_with("line 2: logged_through: ")
+}
+
 test "a mistake in an order is refused" {
   expect order_refusal("KAAA", "KAA") == `line 2: station "KAA" isn't in stations.csv`
   expect order_refusal("final", "finale") == `line 2: trailer "finale" isn't in trailers.csv`

@@ -14,6 +14,7 @@ data Options {
   logs: Logs,  // the stations' airing logs
   opening: Date,  // the date of opening night
   first_show: ClockTime = ClockTime { seconds: 19 * hour },  // when opening night begins
+  as_of: Date?,  // leave out airings after this broadcast day
   csv: Bool,  // list every airing and its order as CSV, in place of the report
 }
 
@@ -23,7 +24,8 @@ Options is cli.Cli {
   campaign as "CAMPAIGN",
   logs as "LOG",
   opening as "--opening DATE",
-  first_show as "--first-show TIME"
+  first_show as "--first-show TIME",
+  as_of as "--as-of DATE"
 }
 
 type BadFile { message: LogLine }
@@ -57,8 +59,16 @@ fn main() -> u8 {
     else return cli.report(cli.invalid("spots", "the opening is after the year 9999"))
 
   campaign = load(options, opening) catch e { return io.report(1, "spots: {e.message}") }
-  accounts = campaign.sorted_stations()
-    .map(station => Account { station, statement: settlement.settle(station, campaign.release) })
+  as_of = options.as_of.map(date => date.day_number())
+  var stations = campaign.sorted_stations()
+  if as_of is some(day) {
+    for edit station in stations { station.drop_unlogged_airings(day) }
+  }
+
+  accounts = stations.map(station => Account {
+    station,
+    statement: settlement.settle(station, campaign.release),
+  })
 
   output = if options.csv {
     report.sheet(accounts)

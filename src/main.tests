@@ -343,3 +343,102 @@ test "small replacements that add up don't displace a prime spot that aired" wit
   ]
   expect_sheet(1, 2, log, sheet)
 }
+
+const stations_header = "station,day_starts,spacing_minutes"
+
+const orders_header =
+  "station,order,first_day,last_day,from,to,seconds,trailers,spots,rate,audience"
+
+fn write_rows(name: Str, rows: [Str]) { write_file(name, rows.join("\n")) }
+
+// Two stations whose days start at different times, with airings on both sides of the 9th's end.
+fn write_two_stations() {
+  write_rows("film/trailers.csv", ["trailer,last_valid_day", "final,2027-03-12"])
+  write_rows("film/stations.csv", [stations_header, "KAAA,06:00,15", "WBBB,05:00,30"])
+  write_rows("film/orders.csv", [
+    orders_header,
+    "KAAA,prime,2027-03-08,2027-03-09,20:00,23:00,30,,3,2500.00,120000",
+    "KAAA,late,2027-03-09,2027-03-11,23:00,02:00,15,,2,300.00,15000",
+    "WBBB,news,2027-03-08,2027-03-10,18:00,19:00,30,,2,1000.00,50000",
+  ])
+  write_rows("log.csv", [
+    log_header,
+    "KAAA,K1,2027-03-08,20:30,30,final,2500.00,,",
+    "KAAA,K2,2027-03-10,01:30,15,final,300.00,,",
+    "KAAA,K3,2027-03-10,05:30,30,final,1250.00,prime,60000",
+  ])
+  write_rows("later.csv", [
+    log_header,
+    "KAAA,K4,2027-03-10,06:00,30,final,2500.00,prime,120000",
+    "WBBB,W1,2027-03-10,05:30,30,final,1000.00,news,50000",
+  ])
+}
+
+test "--as-of settles the logs as if they had no later airings" with scenarios {
+  expected = """
+    station,airing,aired,order,billed,payable,disputed,decision
+    KAAA,K1,2027-03-08 20:30,prime,2500.00,2500.00,0.00,fills prime
+    KAAA,K2,2027-03-10 01:30,late,300.00,300.00,0.00,fills late
+    KAAA,K3,2027-03-10 05:30,prime,1250.00,1250.00,0.00,"makes up 60,000 of 120,000 viewers"
+
+    """
+  with_example(() => {
+    write_two_stations()
+    expect spots("--as-of 2027-03-09 --csv log.csv later.csv") == CommandResult { stdout: expected }
+    expect spots("--as-of 2027-03-09 log.csv later.csv").stdout.starts_with(spots("log.csv").stdout)
+  })
+}
+
+test "a later airing doesn't make a logged one too soon, even as the clocks go back"
+    with scenarios {
+  with_example(() => {
+    write_rows("log.csv", [
+      "{log_header},daylight_saving",
+      "KAAA,1,2027-03-10,05:30,30,final,1,,,no",
+      "KAAA,2,2027-03-10,06:25,30,final,1,,,yes",
+    ])
+    expect spots("--csv log.csv").stdout.ends_with(",too soon after airing 2\n")
+    expect spots("--as-of 2027-03-09 --csv log.csv").stdout.ends_with(",fills anytime\n")
+  })
+}
+
+test "a later airing is still checked for bad input" with scenarios {
+  (row, problem) = each(
+    ("KAAA,K1,2027-03-11,12:00,30,final,1,,", "KAAA already has an airing K1"),
+    ("KAA,K9,2027-03-11,12:00,30,final,1,,", `station "KAA" isn't in stations.csv`),
+  )
+  with_example(() => {
+    write_rows("later.csv", [log_header, row])
+    expect spots("--as-of 2027-03-09 kaaa.csv later.csv")
+      == CommandResult { exit_code: 1, stderr: "spots: later.csv: line 2: {problem}\n" }
+  })
+}
+
+test "a bad --as-of is a bad command line" with scenarios {
+  date = each("2027-02-30", "tuesday")
+  with_example(() => { expect spots("--as-of {date} kaaa.csv").exit_code == 2 })
+}
+
+test "a bad logged_through is bad input, with or without --as-of" with scenarios {
+  option = each("", "--as-of 2027-03-08")
+  with_example(() => {
+    write_rows("film/stations.csv", [
+      "{stations_header},logged_through",
+      "KAAA,06:00,15,2027-02-30",
+    ])
+    ran = spots("kaaa.csv {option}")
+    expect (ran.exit_code, ran.stdout) == (1, "")
+    expect ran.stderr.starts_with("spots: film/stations.csv: line 2: logged_through: ")
+  })
+}
+
+test "a good logged_through does nothing without --as-of" with scenarios {
+  with_example(() => {
+    write_rows("film/stations.csv", [
+      "{stations_header},logged_through",
+      "KAAA,06:00,15,2027-03-08",
+      "WBBB,05:00,30,",
+    ])
+    expect spots("kaaa.csv wbbb.csv") == CommandResult { stdout: example_report.utf8_lossy() }
+  })
+}
