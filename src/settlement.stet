@@ -174,33 +174,34 @@ fn flexibility(order: Order, release: Release) -> (Int, Int, Int, Int) {
   claim result == guarantees.choice(order, release)
 
   window = order.window
-  var usable_days = 0, usable_trailers = 0
-  for index, trailer in order.trailers {
-    invariant 0 <= usable_days <= window.last_day + 1 - window.first_day
+  airtime = usable_days(order, release) * (window.to - window.from)
+  trailers = order.trailers.count(trailer => {
+    release.last_valid_days.get(trailer) is some(last_day) and last_day >= window.first_day
+  })
 
-    // Trailers only expire, so the usable days are the window's first ones.
+  (airtime, trailers, window.airtime(), order.trailers.size)
+}
+
+// How many of an order's days have a valid trailer. Trailers only expire, so these are its first.
+pub fn usable_days(order: Order, release: Release) -> Size {
+  claim result
+    == valid_days(order.trailers, order.window.first_day, order.window.last_day + 1, release)
+
+  window = order.window
+  var days = 0
+  for index, trailer in order.trailers {
+    invariant 0 <= days <= window.last_day + 1 - window.first_day
     invariant every day in window.first_day..=window.last_day {
-      (day < window.first_day + usable_days)
+      (day < window.first_day + days)
         == any seen in order.trailers[..index] { is_valid_on(seen, day, release) }
     }
 
-    invariant usable_trailers
-      == order.trailers[..index].count(seen => is_valid_on(seen, window.first_day, release))
-
     last_day = release.last_valid_days.get(trailer) else continue
-    if last_day < window.first_day { continue }
-    usable_days = max(usable_days, min(last_day, window.last_day) - window.first_day + 1)
-    usable_trailers += 1
+    days = max(days, min(last_day, window.last_day) - window.first_day + 1)
   }
 
-  proof count_valid_days(
-    order.trailers,
-    window.first_day,
-    window.last_day + 1,
-    usable_days,
-    release,
-  )
-  (usable_days * (window.to - window.from), usable_trailers, window.airtime(), order.trailers.size)
+  proof count_valid_days(order.trailers, window.first_day, window.last_day + 1, days, release)
+  days
 }
 
 fn candidates_for(order: Order, station: Station, lines: [Line]) -> List<Size> {
