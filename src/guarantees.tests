@@ -57,7 +57,7 @@ fn DrawnOrder.choice(self) -> (Int, Int, Int, Bool) {
 
 fn DrawnAiring.minute(self) -> Int { (@day.date * 24 + @slot.hour) * 60 + @ten_minutes * 10 }
 
-fn settle_drawn(orders: [DrawnOrder], airings: [DrawnAiring]) -> Statement {
+fn drawn_station(orders: [DrawnOrder], airings: [DrawnAiring]) -> Station {
   ordered = List.filled_by(orders.size, index => {
     drawn = orders[index]
     Order {
@@ -84,7 +84,11 @@ fn settle_drawn(orders: [DrawnOrder], airings: [DrawnAiring]) -> Statement {
     audience: drawn.audience,
   })
 
-  settlement.settle(samples.station(ordered, logged), samples.release())
+  samples.station(ordered, logged)
+}
+
+fn settle_drawn(orders: [DrawnOrder], airings: [DrawnAiring]) -> Statement {
+  settlement.settle(drawn_station(orders, airings), samples.release())
 }
 
 fn may_earn(airings: [DrawnAiring], index: Size) -> Bool {
@@ -186,6 +190,36 @@ test "each spot in turn is filled, unless that would cost an earlier one" (
   }
 
   expect settle_drawn(orders, airings).deliveries.map(delivery => delivery.aired) == counts
+}
+
+type Room = Size where it <= 3
+
+test "with later airings that fit one order alone, each spot is still filled in turn" (
+  orders: [DrawnOrder; 3],
+  drawn: [DrawnAiring; 8],
+  rooms: [Room; 3],
+) {
+  airings = drawn.sorted_by(airing => airing.minute())
+  var possible = Set.of(possible_counts(orders, airings).keys())
+  for which, room in rooms {
+    for _ in 0..room {
+      for counts in possible.keys() {
+        var more = copy counts
+        more[which] += 1
+        possible.add(more)
+      }
+    }
+  }
+
+  var counts = List.filled(orders.size, 0)
+  for spot in ranked_spots(orders, airings) {
+    counts[spot.which] += 1
+    if not possible.has(counts) { counts[spot.which] -= 1 }
+  }
+
+  station = drawn_station(orders, airings)
+  expect settlement.spots_with_room(station, samples.release(), rooms.map(room => Size(room)))
+    == counts
 }
 
 // What an order lacks if this many of its spots air as ordered: billed spots, and audience.

@@ -1,11 +1,11 @@
 // Shares out one station's airings among the spots that were ordered from it.
 
 import graph { Network }
-import ./campaign { Cents, SpotCount }
+import ./campaign { Cents }
 import ./priority
 
 // Some spots to fill, and the indexes of the airings that would do.
-pub data Demand { spots: SpotCount, rate: Cents, candidates: List<Size> }
+pub data Demand { spots: Size, rate: Cents, candidates: List<Size> }
 
 // Returns the index of the demand that holds each airing, if any does. Each demand gets as many
 // airings as it can without costing an earlier one any. Of the pairings that do that, this is one

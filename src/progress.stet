@@ -2,7 +2,37 @@
 
 import time { DayNumber }
 import ./campaign { Order, Release, Station }
-import ./settlement { usable_days }
+import ./settlement { Statement, usable_days }
+
+// What an order is owed, split by whether it could still air as ordered.
+pub data Outlook { missed: Size, to_come: Size }
+
+// There's an outlook for each of the station's orders.
+pub data Progress { logged_through: DayNumber, outlooks: List<Outlook>, behind: Size }
+
+pub fn Progress.missed(self) -> Int { @outlooks.sum(outlook => outlook.missed) }
+pub fn Progress.to_come(self) -> Int { @outlooks.sum(outlook => outlook.to_come) }
+
+// The station's unlogged airings have been dropped, and the statement settles the rest.
+pub fn assess(
+  station: Station,
+  statement: Statement,
+  as_of: DayNumber,
+  release: Release,
+) -> Progress {
+  logged = station.last_logged_day(as_of)
+  rooms = station.orders.map(order => room(order, station, logged, release))
+  most_spots = settlement.spots_with_room(station, release, rooms)
+  outlooks = List.filled_by(station.orders.size, index => {
+    delivery = statement.deliveries[index]
+    more_spots = most_spots[index] - delivery.aired
+    to_come = min(more_spots * station.orders[index].audience, delivery.owed)
+    Outlook { missed: delivery.owed - to_come, to_come }
+  })
+
+  excused = station.orders.sum(order => not_yet_due(order, logged, release))
+  Progress { logged_through: logged, outlooks, behind: max(statement.audience_owed() - excused, 0) }
+}
 
 // How many of an order's usable days come after the last one that's logged.
 fn days_left(order: Order, logged: DayNumber, release: Release) -> Size {

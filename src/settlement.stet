@@ -105,10 +105,7 @@ pub fn settle(station: Station, release: Release) -> Statement {
   // No credit is requested for what they earned.
   claim every index, order in station.orders { withholds_nothing(result.lines, index, order) }
 
-  var lines = List.filled_by(station.airings.size, index => {
-    split_bill(station.airings[index], screen(station, index, release))
-  })
-
+  var lines = screen_all(station, release)
   prove every order in 0..station.orders.size {
     unused_audience(order, station, lines) == offered_audience(order, station, release)
   } by {
@@ -142,6 +139,37 @@ pub fn settle(station: Station, release: Release) -> Statement {
 
   proof guarantees.totals_add_up(lines, station.airings)
   Statement { lines, deliveries }
+}
+
+// How many spots each order would get if it also had as many later airings as its room, which fit
+// it alone. Only real airings decide which spots wait, so the turns are the same as in `settle`.
+pub fn spots_with_room(station: Station, release: Release, rooms: [Size]) -> List<Int> {
+  require rooms.size == station.orders.size
+
+  lines = screen_all(station, release)
+  turns = turns_of(station, release, lines)
+  var demands = demands_of(turns, station, lines)
+
+  // No other order can use an order's later airings, so its first turns take those, and leave the
+  // real ones to be paired.
+  var filled = List.filled(station.orders.size, 0)
+  for rank, turn in turns {
+    later = min(turn.spots, rooms[turn.order] - filled[turn.order])
+    demands[rank].spots -= later
+    filled[turn.order] += later
+  }
+
+  for holder in pairing.pair(demands, station.airings.map(airing => airing.billed)) {
+    if holder is some(rank) { filled[turns[rank].order] += 1 }
+  }
+
+  filled
+}
+
+fn screen_all(station: Station, release: Release) -> List<Line> {
+  List.filled_by(station.airings.size, index => {
+    split_bill(station.airings[index], screen(station, index, release))
+  })
 }
 
 fn split_bill(airing: Airing, verdict: Verdict, earned: Cents = 0) -> Line {
@@ -225,6 +253,17 @@ fn candidates_for(order: Order, station: Station, lines: [Line]) -> List<Size> {
   candidates
 }
 
+fn demands_of(turns: [Turn], station: Station, lines: [Line]) -> List<Demand> {
+  turns.map(turn => {
+    order = station.orders[turn.order]
+    Demand {
+      spots: turn.spots,
+      rate: order.rate,
+      candidates: candidates_for(order, station, lines),
+    }
+  })
+}
+
 fn fill_orders(station: Station, release: Release, edit lines: List<Line>) {
   require lines.size == station.airings.size
   proved require every line in lines { not earns_something(line) }
@@ -251,15 +290,7 @@ fn fill_orders(station: Station, release: Release, edit lines: List<Line>) {
   }
 
   turns = turns_of(station, release, lines)
-  demands = turns.map(turn => {
-    order = station.orders[turn.order]
-    Demand {
-      spots: turn.spots,
-      rate: order.rate,
-      candidates: candidates_for(order, station, lines),
-    }
-  })
-
+  demands = demands_of(turns, station, lines)
   holders = pairing.pair(demands, station.airings.map(airing => airing.billed))
   for index, holder in holders {
     invariant are_filled_by(lines, holders[..index], turns)
