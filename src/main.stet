@@ -14,7 +14,7 @@ data Options {
   logs: Logs,  // the stations' airing logs
   opening: Date,  // the date of opening night
   first_show: ClockTime = ClockTime { seconds: 19 * hour },  // when opening night begins
-  as_of: Date?,  // leave out airings after this broadcast day
+  as_of: Date?,  // leave out airings after this broadcast day, and show what to chase
   csv: Bool,  // list every airing and its order as CSV, in place of the report
 }
 
@@ -72,6 +72,10 @@ fn main() -> u8 {
 
   output = if options.csv {
     report.sheet(accounts)
+  } else if as_of is some(day) {
+    report.text(accounts, campaign.release)
+      + "\n"
+      + report.mid_campaign(accounts, day, campaign.release)
   } else {
     report.text(accounts, campaign.release)
   }

@@ -442,3 +442,35 @@ test "a good logged_through does nothing without --as-of" with scenarios {
     expect spots("kaaa.csv wbbb.csv") == CommandResult { stdout: example_report.utf8_lossy() }
   })
 }
+
+test "progress has a row for each station, and a total of each column" with scenarios {
+  expected = """
+
+    Progress as of 2027-03-09
+    Station  Logged through     Owed  To come   Missed   Behind
+    KAAA     2027-03-09      195,000   15,000  180,000  175,000
+    WBBB     2027-03-09      100,000  100,000        0   66,667
+    Total                    295,000  115,000  180,000  241,667
+
+    """
+  with_example(() => {
+    write_two_stations()
+    expect spots("--as-of 2027-03-09 log.csv later.csv")
+      == CommandResult { stdout: spots("log.csv").stdout + expected }
+  })
+}
+
+test "a station that's ahead doesn't hide one that's behind" with scenarios {
+  with_example(() => {
+    write_rows("log.csv", [
+      log_header,
+      "WBBB,W1,2027-03-08,18:00,30,final,1,,",
+      "WBBB,W2,2027-03-08,18:30,30,final,1,,",
+    ])
+    expect spots("--as-of 2027-03-08 log.csv").stdout.contains("""
+      KAAA     2027-03-08      175,000   55,000  120,000  130,000
+      WBBB     2027-03-08       50,000   50,000        0        0
+      Total                    225,000  105,000  120,000  130,000
+      """)
+  })
+}

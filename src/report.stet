@@ -1,10 +1,11 @@
 // Words the stations' statements for the campaign team.
 
 import csv
-import time { Date }
+import time { Date, DayNumber }
 import unicode { Align }
 import ./broadcast { ClockTime, LocalTime, whole_day }
 import ./campaign { Release, Station }
+import ./progress { Progress }
 import ./replacements { Objection }
 import ./settlement { Line, Statement }
 
@@ -121,6 +122,48 @@ fn audience_owed(accounts: [Account], release: Release) -> Text {
     ],
     rows,
   )
+}
+
+// The sections that follow the others in mid-campaign.
+pub fn mid_campaign(accounts: [Account], as_of: DayNumber, release: Release) -> Text {
+  assessed = accounts.map(account => {
+    progress.assess(account.station, account.statement, as_of, release)
+  })
+
+  progress_so_far(accounts, assessed, as_of)
+}
+
+fn progress_so_far(accounts: [Account], assessed: [Progress], as_of: DayNumber) -> Text {
+  var rows = List<List<Text>>()
+  for index, account in accounts {
+    logged = "{Date.from_day_number(assessed[index].logged_through)}"
+    rows.push(progress_row(account.station.name, logged, [account], [assessed[index]]))
+  }
+
+  rows.push(progress_row("Total", "", accounts, assessed))
+  section(
+    "Progress as of {Date.from_day_number(as_of)}",
+    [
+      ("Station", :left),
+      ("Logged through", :left),
+      ("Owed", :right),
+      ("To come", :right),
+      ("Missed", :right),
+      ("Behind", :right),
+    ],
+    rows,
+  )
+}
+
+fn progress_row(label: Str, logged: Str, accounts: [Account], assessed: [Progress]) -> List<Text> {
+  [
+    label,
+    logged,
+    accounts.sum(account => account.statement.audience_owed()).with_commas(),
+    assessed.sum(each => each.to_come()).with_commas(),
+    assessed.sum(each => each.missed()).with_commas(),
+    assessed.sum(each => each.behind).with_commas(),
+  ]
 }
 
 fn section(title: Str, columns: [(Str, Align)], rows: [List<Text>]) -> Text {
