@@ -1,6 +1,7 @@
 // Decides how far replacement spots make up for the spots that an order missed.
 
-import ./broadcast { DayStart }
+import time { DayNumber }
+import ./broadcast { DayStart, LocalTime, whole_day }
 import ./campaign { Airing, Audience, Cents, Order, Release }
 import ./screening { is_valid_at }
 
@@ -67,6 +68,21 @@ pub fn find_objection(
   if could_run_as_ordered and not order.trailers.has(airing.trailer) { return :wrong_trailer }
 
   if airing.audience == 0 { :no_audience } else { none }
+}
+
+// The trailer to ask a station for, and the time by which it has to have started.
+pub data Request { trailer: Text, before: LocalTime }
+
+// What to ask of a replacement that's to air after the as-of day. It's none if that's too late.
+pub fn request(order: Order, as_of: DayNumber, day_starts: DayStart, release: Release) -> Request? {
+  if (as_of + 1) * whole_day + day_starts >= release.opening { return none }
+
+  valid = release.last_valid_days.entry_list().filter(entry => entry.value > as_of)
+  ordered = valid.filter(entry => order.trailers.has(entry.key))
+  usable = if ordered.is_empty() { valid } else { ordered }
+  longest = try usable.min_by(entry => (-entry.value, entry.key))
+  expires = (longest.value + 1) * whole_day + day_starts
+  Request { trailer: longest.key, before: min(release.opening, expires) }
 }
 
 // The missed audience that a replacement makes up, and what it's paid.

@@ -130,7 +130,9 @@ pub fn mid_campaign(accounts: [Account], as_of: DayNumber, release: Release) -> 
     progress.assess(account.station, account.statement, as_of, release)
   })
 
-  progress_so_far(accounts, assessed, as_of)
+  [progress_so_far(accounts, assessed, as_of), requests(accounts, assessed, as_of, release)].join(
+    "\n"
+  )
 }
 
 fn progress_so_far(accounts: [Account], assessed: [Progress], as_of: DayNumber) -> Text {
@@ -164,6 +166,40 @@ fn progress_row(label: Str, logged: Str, accounts: [Account], assessed: [Progres
     assessed.sum(each => each.missed()).with_commas(),
     assessed.sum(each => each.behind).with_commas(),
   ]
+}
+
+fn requests(accounts: [Account], assessed: [Progress], as_of: DayNumber, release: Release) -> Text {
+  var rows = List<List<Text>>()
+  for which, Account { station, .. } in accounts {
+    for index, order in station.orders {
+      missed = assessed[which].outlooks[index].missed
+      if missed == 0 { continue }
+      request = replacements.request(order, as_of, station.day_starts, release)
+      rows.push([
+        station.name,
+        order.id,
+        missed.with_commas(),
+        "{missed.ceil_div(order.audience)}",
+        "{order.seconds}",
+        request?.trailer else "-",
+        if request is some(asked) { when(asked.before) } else { "too late" },
+      ])
+    }
+  }
+
+  section(
+    "Replacements to ask for",
+    [
+      ("Station", :left),
+      ("Order", :left),
+      ("Missed", :right),
+      ("Spots", :right),
+      ("Seconds", :right),
+      ("Trailer", :left),
+      ("Air before", :left),
+    ],
+    rows,
+  )
 }
 
 fn section(title: Str, columns: [(Str, Align)], rows: [List<Text>]) -> Text {
