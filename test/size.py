@@ -17,6 +17,14 @@ def write(name, header, rows):
         csv.writer(file).writerows([header.split(), *rows])
 
 
+def run(*options):
+    began = time.monotonic()
+    command = [os.environ["PROGRAM"], "--opening", "2027-01-29", *options, ".", "log.csv"]
+    printed = subprocess.run(command, check=True, stdout=subprocess.PIPE, text=True).stdout
+    print(f"  {' '.join(options)}: {time.monotonic() - began:.1f} s")
+    return printed
+
+
 def check(station_count, order_count, spots):
     """Airs every spot once at its own rate, so a right pairing leaves nothing to dispute."""
     draw = random.Random(1)
@@ -47,14 +55,14 @@ def check(station_count, order_count, spots):
     )
     write("log.csv", "station airing date time seconds trailer billed replaces audience", log)
 
-    began = time.monotonic()
-    command = [os.environ["PROGRAM"], "--opening", "2027-01-29", "--csv", ".", "log.csv"]
-    sheet = subprocess.run(command, check=True, stdout=subprocess.PIPE, text=True).stdout
-    print(f"{len(log)} airings, {station_count} station(s): {time.monotonic() - began:.1f} s")
-
+    print(f"{len(log)} airings, {station_count} station(s)")
+    sheet = run("--csv")
     rows = list(csv.DictReader(sheet.splitlines()))
     assert len(rows) == len(log)
     assert all(row["order"] and row["disputed"] == "0.00" for row in rows)
+
+    # Every spot airs in the end, so none may be chased on the way.
+    assert run("--as-of", "2027-01-21").endswith("Replacements to ask for\nNone.\n")
 
 
 check(station_count=500, order_count=40, spots=5)
