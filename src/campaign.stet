@@ -1,7 +1,7 @@
 // What the distributor ordered, and what each station says that it aired.
 
 import time { DayNumber }
-import ./broadcast { DayStart, LocalTime, Window }
+import ./broadcast { DayStart, LocalTime, Window, whole_day }
 
 // The price of one spot. Totals are Ints.
 pub type Cents = Int where 0 <= it < 1 << 32
@@ -55,6 +55,14 @@ pub fn Station.last_logged_day(self, as_of: DayNumber) -> DayNumber {
 }
 
 pub fn Station.drop_unlogged_airings(edit self, as_of: DayNumber) {
+  // Just those airings stay that began before the end of both days, and nothing else changes.
+  claim @airings == (old @airings).filter(airing => {
+    airing.at < (as_of + 1) * whole_day + @day_starts
+      and if @logged_through is some(day) { airing.at < (day + 1) * whole_day + @day_starts }
+  })
+
+  claim identical(self, Station { ..old self, airings: @airings })
+
   (last_day, day_starts) = (@last_logged_day(as_of), @day_starts)
   @airings.retain(airing => broadcast.day_of(airing.at, day_starts) <= last_day)
 }

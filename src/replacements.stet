@@ -3,7 +3,7 @@
 import time { DayNumber }
 import ./broadcast { DayStart, LocalTime, whole_day }
 import ./campaign { Airing, Audience, Cents, Order, Release }
-import ./screening { is_valid_at }
+import ./screening { is_in_date, is_valid_at }
 
 pub type Objection = after_opening | wrong_length | wrong_trailer | no_audience
 
@@ -75,6 +75,26 @@ pub data Request { trailer: Text, before: LocalTime }
 
 // What to ask of a replacement that's to air after the as-of day. It's none if that's too late.
 pub fn request(order: Order, as_of: DayNumber, day_starts: DayStart, release: Release) -> Request? {
+  spec next_day = (as_of + 1) * whole_day + day_starts
+
+  // It's too late only if the next day has no valid trailer, or doesn't start before the opening.
+  claim (result is none)
+    == (next_day >= release.opening or every trailer, _ in release.last_valid_days {
+      not is_valid_at(trailer, next_day, day_starts, release)
+    })
+
+  // There's time to air it, and if it airs as asked, only its audience or its spacing can spoil it.
+  claim if result is some(asked) {
+    next_day < asked.before and every airing: Airing {
+      if next_day <= airing.at < asked.before
+          and airing.trailer == asked.trailer
+          and airing.seconds == order.seconds {
+        is_in_date(airing, day_starts, release)
+          and (airing.audience == 0 or can_replace(airing, order, day_starts, release))
+      }
+    }
+  }
+
   if (as_of + 1) * whole_day + day_starts >= release.opening { return none }
 
   valid = release.last_valid_days.entry_list().filter(entry => entry.value > as_of)
