@@ -223,3 +223,59 @@ proof fn blocked_is_best(demands: [Demand], holders: [Size?], wanted_by: [Size])
     cannot_improve(demands, other, holders, wanted_by, rank)
   }
 }
+
+// The demands are for the same airings, and for no more spots.
+pub spec fn asks_less(fewer: [Demand], demands: [Demand]) -> Bool {
+  fewer.size == demands.size and every rank, demand in demands {
+    fewer[rank].spots <= demand.spots and fewer[rank].candidates == demand.candidates
+  }
+}
+
+// When demands ask for less, one that's still unfilled holds no less than it did before.
+pub proof fn asking_less_costs_nothing(
+  demands: [Demand],
+  before: [Size?],
+  fewer: [Demand],
+  after: [Size?],
+  rank: Int,
+) {
+  require asks_less(fewer, demands), after.size == before.size, 0 <= rank < demands.size
+  require is_allowed(demands, before), has_no_way_out(demands, before)
+  require is_allowed(fewer, after), has_no_way_out(fewer, after)
+  claim held(after, rank) >= min(held(before, rank), fewer[rank].spots)
+
+  prove every wanted_before: List<Size> {
+    every wanted_after: List<Size> {
+      if is_blocked(demands, before, wanted_before)
+          and is_blocked(fewer, after, wanted_after)
+          and held(after, rank) != fewer[rank].spots {
+        held(after, rank) >= held(before, rank)
+      }
+    }
+  } by {
+    unfilled_holds_no_less(demands, before, wanted_before, fewer, after, wanted_after, rank)
+  }
+}
+
+// Take the rank's rivals, less those that an earlier demand already wanted to move. The others were
+// full before, and together they still hold every airing that they had, so the rank can't have
+// lost.
+proof fn unfilled_holds_no_less(
+  demands: [Demand],
+  before: [Size?],
+  wanted_before: [Size],
+  fewer: [Demand],
+  after: [Size?],
+  wanted_after: [Size],
+  rank: Int,
+) {
+  require asks_less(fewer, demands), after.size == before.size, 0 <= rank < demands.size
+  require is_allowed(demands, before), is_blocked(demands, before, wanted_before)
+  require is_allowed(fewer, after), is_blocked(fewer, after, wanted_after)
+  require held(after, rank) != fewer[rank].spots
+  claim held(after, rank) >= held(before, rank)
+
+  is_rival = range_list(0, rank + 1)
+    .map(rival => wanted_after[rival] <= rank and max(rival, wanted_before[rival]) >= rank)
+  rivals_cannot_gain(before, after, is_rival, rank)
+}

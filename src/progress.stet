@@ -2,10 +2,11 @@
 
 import time { DayNumber }
 import ./campaign { Order, Release, Station }
+import ./screening
 import ./settlement { Statement, usable_days }
 
 // What an order is owed, split by whether it could still air as ordered.
-pub data Outlook { missed: Size, to_come: Size }
+pub data Outlook { missed: Int, to_come: Int }
 
 // There's an outlook for each of the station's orders.
 pub data Progress { logged_through: DayNumber, outlooks: List<Outlook>, behind: Size }
@@ -20,6 +21,18 @@ pub fn assess(
   as_of: DayNumber,
   release: Release,
 ) -> Progress {
+  require screening.is_chronological(station.airings)
+  claim result.outlooks.size == station.orders.size
+
+  // Missed and to come add up to what's owed, and neither is negative.
+  claim if settlement.settle(station, release) returns settled {
+    statement != settled or every index, outlook in result.outlooks {
+      outlook.missed >= 0
+        and outlook.to_come >= 0
+        and outlook.missed + outlook.to_come == statement.deliveries[index].owed
+    }
+  }
+
   logged = station.last_logged_day(as_of)
   rooms = station.orders.map(order => room(order, station, logged, release))
   most_spots = settlement.spots_with_room(station, release, rooms)

@@ -1,6 +1,6 @@
 // Settles one station's bill: what each airing earns, and what each order is still owed.
 
-part deliveries, strictness
+part deliveries, rooms, strictness
 
 import ./campaign { Airing, Audience, Cents, Order, Release, SpotCount, Station }
 import ./guarantees {
@@ -105,6 +105,11 @@ pub fn settle(station: Station, release: Release) -> Statement {
   // No credit is requested for what they earned.
   claim every index, order in station.orders { withholds_nothing(result.lines, index, order) }
 
+  // The spots are filled turn by turn, which `spots_with_room` relies on.
+  spec screened = screen_all(station, release)
+  spec turns = turns_of(station, release, screened)
+  claim follows_turns(result.lines, turns, demands_of(turns, station, screened))
+
   var lines = screen_all(station, release)
   prove every order in 0..station.orders.size {
     unused_audience(order, station, lines) == offered_audience(order, station, release)
@@ -144,23 +149,59 @@ pub fn settle(station: Station, release: Release) -> Statement {
 // How many spots each order would get if it also had as many later airings as its room, which fit
 // it alone. Only real airings decide which spots wait, so the turns are the same as in `settle`.
 pub fn spots_with_room(station: Station, release: Release, rooms: [Size]) -> List<Int> {
-  require rooms.size == station.orders.size
+  require screening.is_chronological(station.airings), rooms.size == station.orders.size
+  claim result.size == station.orders.size
+
+  // An order's room is all its own, and nobody's later airings cost it a real one.
+  claim every index, order in station.orders { result[index] >= min(rooms[index], order.spots) }
+  claim if settle(station, release) returns statement {
+    every index, delivery in statement.deliveries { result[index] >= delivery.aired }
+  }
 
   lines = screen_all(station, release)
   turns = turns_of(station, release, lines)
   var demands = demands_of(turns, station, lines)
+  spec whole = demands
 
   // No other order can use an order's later airings, so its first turns take those, and leave the
   // real ones to be paired.
   var filled = List.filled(station.orders.size, 0)
   for rank, turn in turns {
+    invariant priority.asks_less(demands, whole) and filled.size == station.orders.size
+    invariant every next in rank..turns.size { demands[next].spots == turns[next].spots }
+    invariant every order, count in filled {
+      count == min(rooms[order], all_spots(turns[..rank], order))
+        and count == spots_excused(demands, turns, order, rank)
+    }
+
     later = min(turn.spots, rooms[turn.order] - filled[turn.order])
+    spec before = demands
     demands[rank].spots -= later
     filled[turn.order] += later
+    prove every order in 0..filled.size {
+      spots_excused(demands, turns, order, rank) == spots_excused(before, turns, order, rank)
+    }
   }
 
-  for holder in pairing.pair(demands, station.airings.map(airing => airing.billed)) {
+  holders = pairing.pair(demands, station.airings.map(airing => airing.billed))
+  for index, holder in holders {
+    invariant filled.size == station.orders.size and every order, count in filled {
+      count
+        == spots_excused(demands, turns, order, turns.size)
+          + held_by_order(holders[..index], turns, order, turns.size)
+    }
+
     if holder is some(rank) { filled[turns[rank].order] += 1 }
+  }
+
+  prove every real: List<Line> {
+    every order, count in filled {
+      if real.size == holders.size and follows_turns(real, turns, whole) {
+        count >= count_filled(real, order)
+      }
+    }
+  } by {
+    room_costs_no_spot(real, whole, holders, demands, turns, order)
   }
 
   filled
@@ -288,6 +329,9 @@ fn fill_orders(station: Station, release: Release, edit lines: List<Line>) {
   claim if is_screened(old lines, station, release) {
     none_is_needlessly_unfilled(lines, station, release)
   }
+
+  spec ranked = turns_of(station, release, old lines)
+  claim follows_turns(lines, ranked, demands_of(ranked, station, old lines))
 
   turns = turns_of(station, release, lines)
   demands = demands_of(turns, station, lines)
