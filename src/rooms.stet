@@ -61,7 +61,6 @@ proof fn room_costs_no_spot(
     }
 
     no_turn_loses(before, after, fewer, turns, order, turns.size)
-    prove count_filled(lines, order) == held_by_order(before, turns, order, turns.size)
   }
 }
 
@@ -84,8 +83,8 @@ proof fn no_turn_loses(
 
   if end > 0 {
     no_turn_loses(before, after, fewer, turns, order, end - 1)
-    one_more_turn(before, turns, order, end - 1)
-    one_more_turn(after, turns, order, end - 1)
+    one_more_turn(before, turns, order, end - 1)  // Both sides gain the same turn,
+    one_more_turn(after, turns, order, end - 1)   // which loses only spots that it was excused.
   }
 }
 

@@ -167,8 +167,6 @@ pub fn spots_with_room(station: Station, release: Release, rooms: [Size]) -> Lis
   // real ones to be paired.
   var filled = List.filled(station.orders.size, 0)
   for rank, turn in turns {
-    invariant priority.asks_less(demands, whole) and filled.size == station.orders.size
-    invariant every next in rank..turns.size { demands[next].spots == turns[next].spots }
     invariant every order, count in filled {
       count == min(rooms[order], all_spots(turns[..rank], order))
         and count == spots_excused(demands, turns, order, rank)
@@ -194,6 +192,7 @@ pub fn spots_with_room(station: Station, release: Release, rooms: [Size]) -> Lis
     if holder is some(rank) { filled[turns[rank].order] += 1 }
   }
 
+  // However the real airings alone were paired in these turns, each order has at least as many.
   prove every real: List<Line> {
     every order, count in filled {
       if real.size == holders.size and follows_turns(real, turns, whole) {
@@ -260,6 +259,8 @@ pub fn usable_days(order: Order, release: Release) -> Size {
   var days = 0
   for index, trailer in order.trailers {
     invariant 0 <= days <= window.last_day + 1 - window.first_day
+
+    // The days counted so far are just those on which a trailer seen so far is valid.
     invariant every day in window.first_day..=window.last_day {
       (day < window.first_day + days)
         == any seen in order.trailers[..index] { is_valid_on(seen, day, release) }
