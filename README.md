@@ -42,6 +42,38 @@ Opening night begins at 19:00 on each station's clock, unless `--first-show` giv
 It exits with 0 after a report, even one with disputes, 1 for bad input, 2 for a bad command line,
 and 3 if the report couldn't be written. It only reads the files that you name.
 
+## In mid-campaign
+Spots that haven't had their turn count as owed. `--as-of` shows how much of that needs chasing:
+
+    out/spots --opening 2027-03-12 --as-of 2027-03-10 example example/logs/*.csv
+
+Each station is logged through that broadcast day, or through its `logged_through` if that's earlier.
+Later airings are checked for bad input and then left out, of `--csv` too. The report gains two sections:
+
+```text
+Progress as of 2027-03-10
+Station  Logged through     Owed  To come   Missed   Behind
+KAAA     2027-03-10       40,000   40,000        0   30,000
+WBBB     2027-03-10      100,000        0  100,000  100,000
+Total                    140,000   40,000  100,000  130,000
+
+Replacements to ask for
+Station  Order   Missed  Spots  Seconds  Trailer  Air before
+WBBB     news   100,000      2       30  final    2027-03-12 19:00
+```
+
+- **Missed** is what an order would be owed even if every order used all its room. That's as many spots
+  as the spacing allows in its hours, on each day left that has a valid trailer. So missed is the least
+  that will be owed without more replacements, unless the clocks change.
+- **To come** is the rest of what's owed.
+- **Behind** is what a station owes, less the share of each order's audience that falls on its days left.
+  An order with plenty of days left misses nothing, so a slow station shows only as behind.
+- **Air before** is the opening, or the end of the trailer's last valid day if that's earlier. It says
+  "too late" if no trailer is valid on the next broadcast day, or that day doesn't start before the opening.
+
+**A mid-campaign run's credits can still change,** since later airings can change the pairing. If a
+station's log is late, set its `logged_through`, or the days that are lacking count as days when nothing aired.
+
 ## Input
 The campaign's folder has three CSV files, in UTF-8, and the logs are more of them. [example/](example)
 shows each. Columns may be in any order, and others are ignored. Write dates as 2027-03-12, times as
@@ -52,6 +84,7 @@ shows each. Columns may be in any order, and others are ignored. Write dates as 
 | stations.csv | `station` | Its name |
 | | `day_starts` | When its broadcast day starts. The hours before that belong to the day before |
 | | `spacing_minutes` | The least time from the start of one airing to the start of the next |
+| | `logged_through` | An optional column, for `--as-of`. The last broadcast day that its log covers. Blank means the `--as-of` day |
 | trailers.csv | `trailer`, `last_valid_day` | A version, and the last broadcast day on which it may air |
 | orders.csv | `station`, `order` | The station, and an id that's unique among its orders |
 | | `first_day`, `last_day` | Broadcast days, both included |
@@ -116,6 +149,13 @@ These are proved of every station's settlement, from its orders and airings as t
   viewer, rounded down to a cent. They get less only if each has the rate or all that it was billed.
 - Each order's audience aired, made up and owed adds up to what was ordered, and none is negative.
 
+And of `--as-of`:
+- A station keeps just the airings up to the end of its logged-through day.
+- Each order's missed and to come add up to what it's owed, and neither is negative.
+- A replacement that airs as asked, after the `--as-of` day, has the right length and a valid trailer that
+  its order allows, and is before the opening. There's always some time in which to air it.
+- It's "too late" just when the next day has no valid trailer, or doesn't start before the opening.
+
 **Checked on every run.** The search for a pairing isn't proved. Its answer has to pass a check, or the
 program stops with no report. It's proved that if it passes:
 - An airing fills only an order whose window, length and trailer it has, and no order gets more spots
@@ -132,6 +172,11 @@ as stricter if another could take all of its airings and more. **Only tested,** 
 of an order's replacements is used first and which gets what another wasn't billed for, reading and sorting
 the files, and the report with its totals.
 
+**Only tested,** of `--as-of`: against that model, how many spots an order would get with its room. On
+generated logs, that no later ordinary airings leave an order owed less than it has missed. By examples,
+the room itself, how far a station is behind, how many replacements to ask for and with which of the
+allowed trailers, and that the rest of the report sees only the airings that are kept.
+
 100,000 airings on 500 stations take about 2 seconds. The time grows much faster within one station:
 3,000 airings on 300 overlapping orders take about a second, and 15,000 on 1,000 take from 10 seconds to
-over a minute.
+over a minute. A report with `--as-of` pairs each station twice, and takes about twice as long.

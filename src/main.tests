@@ -8,6 +8,7 @@ const orders: [u8] = embed "../example/orders.csv"
 const kaaa: [u8] = embed "../example/logs/kaaa.csv"
 const wbbb: [u8] = embed "../example/logs/wbbb.csv"
 const example_report: [u8] = embed "../example/report.txt"
+const example_progress: [u8] = embed "../example/progress.txt"
 
 const log_header = "station,airing,date,time,seconds,trailer,billed,replaces,audience"
 
@@ -28,6 +29,13 @@ test "the example's report, whichever log comes first" with scenarios {
   logs = each("kaaa.csv wbbb.csv", "wbbb.csv kaaa.csv")
   with_example(() => {
     expect spots(logs) == CommandResult { stdout: example_report.utf8_lossy() }
+  })
+}
+
+test "the example's progress in mid-campaign" with scenarios {
+  with_example(() => {
+    printed = spots("--as-of 2027-03-10 kaaa.csv wbbb.csv").stdout
+    expect printed.ends_with("\n\n{example_progress.utf8_lossy()}")
   })
 }
 
