@@ -9,7 +9,7 @@ import ./settlement { Statement, usable_days }
 pub data Outlook { missed: Int, to_come: Int }
 
 // There's an outlook for each of the station's orders.
-pub data Progress { logged_through: DayNumber, outlooks: List<Outlook>, behind: Size }
+pub data Progress { logged_through: DayNumber, outlooks: List<Outlook>, behind: Int }
 
 pub fn Progress.missed(self) -> Int { @outlooks.sum(outlook => outlook.missed) }
 pub fn Progress.to_come(self) -> Int { @outlooks.sum(outlook => outlook.to_come) }
@@ -43,8 +43,14 @@ pub fn assess(
     Outlook { missed: delivery.owed - to_come, to_come }
   })
 
-  excused = station.orders.sum(order => not_yet_due(order, logged, release))
-  Progress { logged_through: logged, outlooks, behind: max(statement.audience_owed() - excused, 0) }
+  // What isn't yet due comes off an order at a time, since its total may not fit where the debt
+  // does.
+  var behind = statement.audience_owed()
+  for order in station.orders {
+    behind = max(behind - not_yet_due(order, logged, release), 0)
+  }
+
+  Progress { logged_through: logged, outlooks, behind }
 }
 
 // How many of an order's usable days come after the last one that's logged.

@@ -81,6 +81,13 @@ test "an order that's ahead offsets one that's behind, but only down to zero" {
   expect assessed(hourly(orders, [airing(8, "18:00"), airing(8, "23:00")]), 8).behind == 0
 }
 
+test "a station can be behind by as much as it can owe" {
+  largest = Order { ..news(), spots: 1_000_000, audience: 4_294_967_295 }
+  station = samples.station(List.filled(2147, largest), [])
+  expect assessed(station, 11).behind == 2147 * 4_294_967_295_000_000
+  expect assessed(station, 7).behind == 0
+}
+
 // The rest knows nothing of room. It airs the days that are left, and settles the station again.
 
 type Weekday = Int where 8 <= it <= 10
