@@ -18,6 +18,9 @@ None.
 9. With `--as-of`, a valid row for an airing after its station's logged-through day changes nothing.
 10. A replacement that airs as asked, after the `--as-of` day, is never turned down for its length or its
     trailer, or for being late.
+11. An airing outside an order's hours fills it only within the station's grace, and only if it's billed at
+    that order's rate.
+12. A station's grace changes nothing for the others, and a grace of 0 changes nothing at all.
 
 ## Other rules
 - The stricter of two orders is the one with less airtime to choose from, and then the one that accepts
@@ -32,6 +35,9 @@ None.
 - `daylight_saving` marks are taken on trust. A blank cell, or a missing or misspelled column, means no.
 - A trailer's last valid date is a broadcast day, so one that's valid through Thursday still earns at
   01:00 on Friday morning.
+- Where the grace reaches into another broadcast day, the day on which a spot really aired decides whether
+  its trailer had expired and whether `--as-of` leaves it out (rules 3 and 9).
+- The grace is measured on the station's clock, like the hours, whatever `daylight_saving` says.
 - Audience isn't guaranteed for a spot that aired as ordered. It counts in full, even if its window runs
   on past the opening. Only replacements are judged by their audience.
 - A replacement with too small an audience earns its share: 60% of the audience earns up to 60% of the
@@ -54,6 +60,10 @@ None.
 - An order's usable days are those on which one of its trailers is valid, and those after the
   logged-through day are left. Its room is its daily hours divided by the spacing, rounded up, times its
   usable days left. A spacing of 0 counts as one second, and clock changes and other airings are ignored.
+- Room counts the grace too (rule 7). Each day's hours are widened by it, and count as far as they fall after
+  the logged-through day and before the order's trailers expire. So a logged day whose grace reaches into
+  the next still has room. Hours that then meet are one stretch, which is counted 24 hours at a time.
+  The grace adds no usable day, so it doesn't change what isn't yet due.
 - Missed is what an order would be owed if every order also had its room in later airings that fit it
   alone. Those may free a real airing for another order, but only real ones decide how many spots may wait.
 - Behind is a station's audience owed less what isn't yet due, or zero. For each order, that's its whole
