@@ -16,6 +16,9 @@ pub type LocalTime = Int where -719_528 * whole_day <= it < 2_932_897 * whole_da
 // When a station's broadcast day starts, in seconds after midnight.
 pub type DayStart = Int where 0 <= it < whole_day
 
+// How many seconds outside a window a station's contract lets a spot start.
+pub type Grace = Int where 0 <= it <= 5 * minute
+
 // A time as broadcasters write it, where 25:30 is 01:30 on the next morning.
 pub data ClockTime { seconds: Int } where 0 <= seconds < 2 * whole_day
 

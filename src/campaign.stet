@@ -1,7 +1,7 @@
 // What the distributor ordered, and what each station says that it aired.
 
 import time { DayNumber }
-import ./broadcast { DayStart, LocalTime, Window, whole_day }
+import ./broadcast { DayStart, Grace, LocalTime, Window, whole_day }
 
 // The price of one spot. Totals are Ints.
 pub type Cents = Int where 0 <= it < 1 << 32
@@ -43,6 +43,7 @@ pub data Station {
   name: Text,
   day_starts: DayStart,
   spacing: Size,  // The fewest seconds from one airing's start to the next one's.
+  grace: Grace = 0,
   logged_through: DayNumber? = none,  // The last broadcast day that its log covers, if it's known.
   orders: List<Order> = [],
   airings: List<Airing> = [],

@@ -33,11 +33,13 @@ pub fn Campaign.sorted_stations(self) -> List<Station> {
 type Name = Text where not it.is_empty(), "can't be blank"
 type Price = Decimal(2) where 0 <= it <= 42_949_672.95  // The range of Cents.
 type Seconds = Int where it >= 1
+type GraceMinutes = Int where 0 <= it <= 5
 
 data StationRow {
   station: Name,
   day_starts: ClockTime,
   spacing_minutes: u32,
+  grace_minutes: GraceMinutes?,
   logged_through: Date?,
 }
 
@@ -49,8 +51,15 @@ pub fn Campaign.add_stations(edit self, text: Str) {
     day_starts =
       DayStart.of(row.day_starts.seconds) else fail mistake("day_starts must be before 24:00")
     spacing = Int(row.spacing_minutes) * broadcast.minute
+    grace = (row.grace_minutes else 0) * broadcast.minute
     logged_through = row.logged_through.map(date => date.day_number())
-    @stations[row.station] = Station { name: row.station, day_starts, spacing, logged_through }
+    @stations[row.station] = Station {
+      name: row.station,
+      day_starts,
+      spacing,
+      grace,
+      logged_through,
+    }
   })
 }
 
@@ -172,7 +181,7 @@ fn unknown_station(name: Str) -> InputError { mistake("station \"{name}\" isn't 
 
 fn malformed(e: csv.ParseError) -> InputError { mistake("line {e.line}: {e.kind.message()}") }
 
-const optional_columns: [Str] = ["daylight_saving", "logged_through"]
+const optional_columns: [Str] = ["daylight_saving", "grace_minutes", "logged_through"]
 
 fn column_name(heading: Str) -> Text { heading.trim().lower_ascii() }
 

@@ -180,6 +180,22 @@ test "a station may say how far it's logged" {
     .starts_with("line 2: logged_through: ")
 }
 
+fn with_grace(cell: Str) -> Station {
+  read(stations_csv: "station,day_starts,spacing_minutes,grace_minutes\nKAAA,06:00,15,{cell}")
+}
+
+test "a station's grace is a whole number of minutes, up to 5" {
+  minutes = each(0..=5)
+  expect with_grace(each("{minutes}", "{minutes}.0")).grace == minutes * 60
+}
+
+test "a blank or missing grace is 0" { expect with_grace(each("", " ", "0")) == read() }
+
+test "any other grace is refused" {
+  cell = each("6", "-1", "1.5", "0:02", "two", "18446744073709551618")
+  expect refusal(() => with_grace(cell)).starts_with("line 2: grace_minutes: ")
+}
+
 test "a mistake in an order is refused" {
   expect order_refusal("KAAA", "KAA") == `line 2: station "KAA" isn't in stations.csv`
   expect order_refusal("final", "finale") == `line 2: trailer "finale" isn't in trailers.csv`

@@ -745,3 +745,14 @@ test "--as-of may be the calendar's first or last day" with scenarios {
     expect spots("--as-of 9999-12-31 kaaa.csv").stdout.ends_with("-        too late\n")
   })
 }
+
+const grace_header = "station,day_starts,spacing_minutes,grace_minutes"
+
+test "a grace of more than 5 minutes is bad input" with scenarios {
+  with_example(() => {
+    write_rows("film/stations.csv", [grace_header, "KAAA,06:00,15,6"])
+    ran = spots("kaaa.csv")
+    expect (ran.exit_code, ran.stdout) == (1, "")
+    expect ran.stderr.starts_with("spots: film/stations.csv: line 2: grace_minutes: ")
+  })
+}
