@@ -96,6 +96,13 @@ pub fn Window.has(self, at: LocalTime, day_starts: DayStart) -> Bool {
     and @from <= (at - day_starts).floor_mod(whole_day) < @to
 }
 
+// The time is in one of the window's days, once its hours are widened at both ends by the grace.
+pub fn Window.has_with_grace(self, at: LocalTime, day_starts: DayStart, grace: Grace) -> Bool {
+  // Of the days that have opened, the latest is the last to close.
+  day = min((at + grace - day_starts - @from).floor_div(whole_day), @last_day)
+  day >= @first_day and at < day * whole_day + day_starts + @to + grace
+}
+
 pub fn Window.first_opens(self, day_starts: DayStart) -> Int {
   claim never panics
 

@@ -74,8 +74,10 @@ pub data Release {
   last_valid_days: Map<Text, DayNumber>,  // By trailer version.
 }
 
-pub fn Order.fits(self, airing: Airing, day_starts: DayStart) -> Bool {
+pub fn Order.fits(self, airing: Airing, station: Station) -> Bool {
+  // The exact rate is the only sign that a spot outside the hours was meant for this order.
+  grace = if airing.billed == @rate { station.grace } else { 0 }
   airing.seconds == @seconds
-    and @window.has(airing.at, day_starts)
+    and @window.has_with_grace(airing.at, station.day_starts, grace)
     and @trailers.has(airing.trailer)
 }

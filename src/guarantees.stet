@@ -14,14 +14,27 @@ spec fn is_within(at: Int, window: Window, day_starts: DayStart) -> Bool {
     and day * whole_day + day_starts + window.from <= at < day * whole_day + day_starts + window.to
 }
 
-pub spec fn is_as_ordered(airing: Airing, order: Order, day_starts: DayStart) -> Bool {
-  is_within(airing.at, order.window, day_starts)
+// On this day, the time is early by no more than the station's grace, or late by less than it.
+spec fn is_in_grace_on(day: Int, at: Int, window: Window, station: Station) -> Bool {
+  since_start = at - day * whole_day - station.day_starts
+  0 < window.from - since_start <= station.grace or 0 <= since_start - window.to < station.grace
+}
+
+spec fn gets_grace(airing: Airing, order: Order, station: Station) -> Bool {
+  window = order.window
+  airing.billed == order.rate and any day in window.first_day..=window.last_day {
+    is_in_grace_on(day, airing.at, window, station)
+  }
+}
+
+pub spec fn is_as_ordered(airing: Airing, order: Order, station: Station) -> Bool {
+  (is_within(airing.at, order.window, station.day_starts) or gets_grace(airing, order, station))
     and airing.seconds == order.seconds
     and order.trailers.has(airing.trailer)
 }
 
 spec fn fits_some_order(airing: Airing, station: Station) -> Bool {
-  any order in station.orders { is_as_ordered(airing, order, station.day_starts) }
+  any order in station.orders { is_as_ordered(airing, order, station) }
 }
 
 // The order that a replacement names. input.stet refuses two orders with the same id.
@@ -40,7 +53,7 @@ pub spec fn is_justified(line: Line, index: Int, station: Station, release: Rele
     :fills(filled) => is_clear
       and airing.replaces is none
       and station.orders.get(filled) is some(order)
-      and is_as_ordered(airing, order, station.day_starts)
+      and is_as_ordered(airing, order, station)
       and line.payable == min(airing.billed, order.rate)
     :makes_good(missed, audience) => is_clear
       and station.orders.get(missed) is some(order)
@@ -159,7 +172,7 @@ pub proof fn narrower_is_stricter(order: Order, other: Order, release: Release) 
 pub spec fn could_fill(index: Int, order: Order, station: Station, release: Release) -> Bool {
   station.airings.get(index) is some(airing)
     and airing.replaces is none
-    and is_as_ordered(airing, order, station.day_starts)
+    and is_as_ordered(airing, order, station)
     and is_in_date(airing, station.day_starts, release)
     and is_spaced(station, index)
 }

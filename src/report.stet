@@ -244,7 +244,11 @@ fn explain(station: Station, index: Size, line: Line) -> Text {
   match line.verdict {
     :fills(filled) => {
       order = station.orders[filled]
-      "fills {order.id}{overcharge(airing.billed, order.rate)}"
+      if order.window.has(airing.at, station.day_starts) {
+        "fills {order.id}{overcharge(airing.billed, order.rate)}"
+      } else {
+        "fills {order.id} within the grace"
+      }
     }
     :makes_good(missed, audience) => {
       order = station.orders[missed]

@@ -229,11 +229,7 @@ fn screen(station: Station, index: Size, release: Release) -> Verdict {
     return if objection is some(reason) { :refused(reason) } else { :not_needed(order) }
   }
 
-  if station.orders.any(order => order.fits(airing, station.day_starts)) {
-    :surplus
-  } else {
-    :unordered
-  }
+  if station.orders.any(order => order.fits(airing, station)) { :surplus } else { :unordered }
 }
 
 // A stricter order has less airtime, and then fewer trailers. What has expired can't fill it, and
@@ -282,14 +278,12 @@ fn candidates_for(order: Order, station: Station, lines: [Line]) -> List<Size> {
     index < lines.size
       and index < station.airings.size
       and lines[index].verdict is :surplus
-      and is_as_ordered(station.airings[index], order, station.day_starts)
+      and is_as_ordered(station.airings[index], order, station)
   }
 
   var candidates = List<Size>()
   for index, airing in station.airings {
-    if lines[index].verdict is :surplus and order.fits(airing, station.day_starts) {
-      candidates.push(index)
-    }
+    if lines[index].verdict is :surplus and order.fits(airing, station) { candidates.push(index) }
   }
 
   candidates

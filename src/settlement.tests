@@ -197,3 +197,30 @@ test "the replacement that's billed more is used first, even with the smaller au
   ]
   expect verdicts([prime()], airings) == [:makes_good(0, 6_000), :makes_good(0, 4_000)]
 }
+
+fn verdicts_with_grace(orders: [Order], airings: [Airing]) -> List<Verdict> {
+  station = Station { ..samples.station(orders, airings), grace: 120 }
+  settle(station, samples.release()).lines.map(line => line.verdict)
+}
+
+test "within the grace, a trailer is judged by the day on which it really aired" {
+  overnight = samples.order("overnight", window(9, 9, "02:00", "06:00"))
+  morning = samples.order("morning", window(10, 10, "06:00", "09:00"))
+  expect verdicts_with_grace([overnight], [Airing { ..airing(10, "06:00"), trailer: "teaser" }])
+    == [:faulty(:expired)]
+  expect verdicts_with_grace([morning], [Airing { ..airing(10, "05:59"), trailer: "teaser" }])
+    == [:fills(0)]
+}
+
+test "the grace makes no order less strict, though it adds more to one with more days" {
+  four_days = samples.order("40 minutes", window(8, 11, "20:00", "20:10"))
+  one_day = samples.order("41 minutes", window(8, 8, "20:00", "20:41"))
+  expect verdicts_with_grace([one_day, four_days], [airing(8, each("19:59", "20:05"))])
+    == [:fills(1)]
+}
+
+test "an airing within the grace may still be too soon, or left over" {
+  airings = [airing(8, "19:58"), airing(8, "19:59"), Airing { ..airing(8, "21:00"), billed: 0 }]
+  expect verdicts_with_grace([prime()], airings) == [:fills(0), :faulty(:too_close), :surplus]
+  expect verdicts_with_grace([prime()], [airing(8, "19:58"), airing(8, "23:00")]).has(:surplus)
+}

@@ -6,7 +6,7 @@ spec fn is_candidate(index: Int, order: Order, station: Station, lines: [Line]) 
   lines.get(index) is some(line)
     and line.verdict is :surplus
     and station.airings.get(index) is some(airing)
-    and is_as_ordered(airing, order, station.day_starts)
+    and is_as_ordered(airing, order, station)
 }
 
 // An order's candidates are just the airings that could fill it, and its offers are all unused.
