@@ -21,6 +21,88 @@ test "room rounds each day up, and a spacing of 0 counts as one second" {
   expect room(news(), station, day(8), release()) == 3 * each_day
 }
 
+fn room_with_grace(order: Order, logged: Int, spacing: Size = hour) -> Int {
+  station = Station { ..samples.station([], []), spacing, grace: 2 * minute }
+  room(order, station, day(logged), release())
+}
+
+test "room counts the grace at both ends of the hours" {
+  (minutes, each_day) = each((0, 3840), (15, 5), (60, 2), (63, 2), (64, 1))
+  expect room_with_grace(news(), 8, minutes * minute) == 3 * each_day
+  expect room_with_grace(news(), 11, minutes * minute) == 0
+}
+
+test "a logged day has room if its grace reaches into the next, and its trailer lasts" {
+  overnight = samples.order("overnight", window(9, 9, "02:00", each("05:59", "06:00")))
+  expect [8, 9, 10].map(logged => room_with_grace(overnight, logged)) == [5, 1, 0]
+  expect room_with_grace(Order { ..overnight, trailers: ["teaser"] }, 9) == 0
+}
+
+test "a day with no valid trailer has room if its grace begins before the expiry" {
+  morning = Order { ..teaser_news(), window: window(10, 11, "06:00", "09:00") }
+  expect [8, 9].map(logged => room_with_grace(morning, logged)) == [1, 0]
+}
+
+test "grace that overlaps another day's hours is counted once" {
+  anytime = samples.order("anytime", window(8, 10, "06:00", "06:00"))
+  expect [6, 7, 9, 10, 11].map(logged => room_with_grace(anytime, logged)) == [73, 73, 25, 1, 0]
+}
+
+// Seconds into a broadcast day, mostly near its ends.
+const edges: [Int] = [0, 60, 300, 3600, 86_100, 86_340, 86_400]
+
+type Edge = Int where 0 <= it < 6
+type GraceMinutes = Int where 0 <= it <= 5
+
+data EdgeOrder { days: (Weekday, Weekday), edges: (Edge, Edge), trailer: Trailer }
+
+fn EdgeOrder.order(self) -> Order {
+  hours = Window {
+    first_day: day(min(@days.0, @days.1)),
+    last_day: day(max(@days.0, @days.1)),
+    from: edges[min(@edges.0, @edges.1)],
+    to: edges[max(@edges.0, @edges.1) + 1],
+  }
+
+  Order { ..samples.order("edge", hours), trailers: [@trailer.name] }
+}
+
+// Airs a spot at every minute after the logged day at which one could earn, and counts them.
+fn most_that_air(order: Order, station: Station, logged: Int) -> Int {
+  var spot = Airing { ..airing(logged + 1, "06:00"), trailer: order.trailers[0] }, count = 0
+  expires = samples.at(if spot.trailer == "teaser" { 10 } else { 13 }, "06:00")
+  while spot.at < expires {
+    fits = order.fits(spot, station)
+    count += Int(fits)
+    spot.at += if fits { station.spacing } else { minute }
+  }
+
+  count
+}
+
+test "no more spots can air than there's room for, and a minute apart they fill it" (
+  drawn: EdgeOrder,
+  grace: GraceMinutes,
+) {
+  order = drawn.order()
+  for logged in 6..=11 {
+    for spacing in [minute, 7 * minute, hour] {
+      station = Station { ..samples.station([], []), spacing, grace: grace * minute }
+      spare = room(order, station, day(logged), release()) - most_that_air(order, station, logged)
+      expect if spacing == minute { spare == 0 } else { spare >= 0 }
+    }
+  }
+}
+
+test "with no grace, room is the same on each day left" (drawn: EdgeOrder, spacing: u16) {
+  order = drawn.order()
+  station = Station { ..samples.station([], []), spacing }
+  each_day = (order.window.to - order.window.from).ceil_div(max(station.spacing, 1))
+  for logged in day(6)..=day(11) {
+    expect room(order, station, logged, release()) == each_day * days_left(order, logged, release())
+  }
+}
+
 test "what isn't yet due is the days left's share of the audience, rounded down" {
   three_days = Order { ..news(), window: window(8, 10, "18:00", "19:00"), spots: 2 }
   expect [7, 8, 9, 10].map(last => not_yet_due(three_days, day(last), release()))
@@ -67,6 +149,16 @@ test "a later airing may free a real one for another order" {
   monday = samples.order("monday", window(8, 8, "06:00", "06:00"))
   expect assessed(hourly([news(), monday], [airing(8, "18:00")]), 8).outlooks
     == [Outlook { missed: 0, to_come: 0 }, Outlook { missed: 0, to_come: 10_000 }]
+}
+
+test "a spot that could still air within the grace isn't missed, though it's due" {
+  overnight = samples.order("overnight", window(9, 9, "02:00", "06:00"))
+  var station = Station { ..hourly([overnight], [airing(10, "06:01")]), grace: 2 * minute }
+  expect settlement.settle(station, release()).audience_owed() == 0
+
+  station.drop_unlogged_airings(day(9))
+  progress = assessed(station, 9)
+  expect (progress.missed(), progress.to_come(), progress.behind) == (0, 10_000, 10_000)
 }
 
 test "a slow station with days to spare is behind, and has missed nothing" {
@@ -118,14 +210,14 @@ fn DrawnOrder.order(self, id: Str) -> Order {
   }
 }
 
-// The log has three slots a day, at 20:00, 20:45 and 21:30. Only logged ones may be replacements.
-fn drawn_log(slots: [DrawnAiring?], as_of: Weekday) -> List<Airing> {
+// The log has three slots a day, at these times. Only logged ones may be replacements.
+fn drawn_log(slots: [DrawnAiring?], times: [Str], as_of: Weekday) -> List<Airing> {
   var airings = List<Airing>()
   for index, slot in slots {
     drawn = slot else continue
     date = 8 + index / 3
     airings.push(Airing {
-      ..airing(date, ["20:00", "20:45", "21:30"][index % 3]),
+      ..airing(date, times[index % 3]),
       trailer: drawn.trailer.name,
       billed: drawn.billed,
       replaces: if date <= as_of { drawn.replaces.map(which => "{which}") } else { none },
@@ -141,9 +233,13 @@ test "no later ordinary airings leave an order owed less than it has missed" (
   logs: [[DrawnAiring?; 9]; 8],
   as_of: Weekday,
 ) {
+  (spacing, grace, times) = each(
+    (45 * minute, 0, ["20:00", "20:45", "21:30"]),
+    (hour, 2 * minute, ["19:58", "21:00", "22:01"]),
+  )
   orders = List.filled_by(drawn.size, index => drawn[index].order("{index}"))
   for slots in logs {
-    whole = Station { ..samples.station(orders, drawn_log(slots, as_of)), spacing: 45 * minute }
+    whole = Station { ..samples.station(orders, drawn_log(slots, times, as_of)), spacing, grace }
     var logged = copy whole
     logged.drop_unlogged_airings(day(as_of))
     (now, later) = (settlement.settle(logged, release()), settlement.settle(whole, release()))
