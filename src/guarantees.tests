@@ -20,6 +20,10 @@ table Slot  | hour: Int {
 type Trailer = teaser | final
 type Few = Int where 1 <= it <= 3
 type OrderIndex = Int where 0 <= it < 3
+type GraceMinutes = Int where 0 <= it <= 5
+
+// Minutes before a slot's hour begins if it's negative, and otherwise after that hour ends.
+type Drift = Int where -3 <= it <= 2
 
 data DrawnOrder {
   days: (Day, Day),
@@ -34,6 +38,7 @@ data DrawnAiring {
   day: Day,
   slot: Slot,
   ten_minutes: Few,
+  drift: Drift?,  // If it drifted, it aired then and not in its slot.
   trailer: Trailer,
   billed: Few,
   replaces: OrderIndex?,
@@ -55,9 +60,18 @@ fn DrawnOrder.choice(self) -> (Int, Int, Int, Bool) {
   (usable_days * hours, Int(has_teaser) + Int(has_final), days * hours, @only is none)
 }
 
-fn DrawnAiring.minute(self) -> Int { (@day.date * 24 + @slot.hour) * 60 + @ten_minutes * 10 }
+fn DrawnAiring.minute_of_day(self) -> Int {
+  drift = @drift else return @slot.hour * 60 + @ten_minutes * 10
+  @slot.hour * 60 + if drift < 0 { drift } else { 60 + drift }
+}
 
-fn drawn_station(orders: [DrawnOrder], airings: [DrawnAiring]) -> Station {
+fn DrawnAiring.minute(self) -> Int { @day.date * 24 * 60 + @minute_of_day() }
+
+fn DrawnAiring.time(self) -> Text {
+  "{@minute_of_day() / 60}:{(@minute_of_day() % 60).zero_pad(2)}"
+}
+
+fn drawn_station(orders: [DrawnOrder], airings: [DrawnAiring], grace: GraceMinutes) -> Station {
   ordered = List.filled_by(orders.size, index => {
     drawn = orders[index]
     Order {
@@ -77,18 +91,18 @@ fn drawn_station(orders: [DrawnOrder], airings: [DrawnAiring]) -> Station {
   })
 
   logged = airings.map(drawn => Airing {
-    ..samples.airing(drawn.day.date, "{drawn.slot.hour}:{drawn.ten_minutes}0"),
+    ..samples.airing(drawn.day.date, drawn.time()),
     trailer: drawn.trailer.name,
     billed: drawn.billed * 100,
     replaces: drawn.replaces.map(index => "{index}"),
     audience: drawn.audience,
   })
 
-  samples.station(ordered, logged)
+  Station { ..samples.station(ordered, logged), grace: grace * 60 }
 }
 
-fn settle_drawn(orders: [DrawnOrder], airings: [DrawnAiring]) -> Statement {
-  settlement.settle(drawn_station(orders, airings), samples.release())
+fn settle_drawn(orders: [DrawnOrder], airings: [DrawnAiring], grace: GraceMinutes) -> Statement {
+  settlement.settle(drawn_station(orders, airings, grace), samples.release())
 }
 
 fn may_earn(airings: [DrawnAiring], index: Size) -> Bool {
@@ -97,12 +111,13 @@ fn may_earn(airings: [DrawnAiring], index: Size) -> Bool {
     and airings[..index].all(earlier => airing.minute() - earlier.minute() >= 15)
 }
 
-fn may_fill(order: DrawnOrder, airings: [DrawnAiring], index: Size) -> Bool {
+fn may_fill(order: DrawnOrder, airings: [DrawnAiring], index: Size, grace: GraceMinutes) -> Bool {
   airing = airings[index]
+  leeway = if airing.billed == order.rate { grace } else { 0 }
   may_earn(airings, index)
     and airing.replaces is none
     and order.first_day() <= airing.day.date <= order.last_day()
-    and order.from() <= airing.slot.hour < order.to()
+    and order.from() * 60 - leeway <= airing.minute_of_day() < order.to() * 60 + leeway
     and (order.only is none or order.only == airing.trailer)
 }
 
@@ -128,10 +143,10 @@ fn owed(orders: [DrawnOrder], which: Size, airings: [DrawnAiring], aired: Int) -
 }
 
 // How many of an order's spots the bill suggests were aired.
-fn billed_spots(order: DrawnOrder, airings: [DrawnAiring]) -> Int {
+fn billed_spots(order: DrawnOrder, airings: [DrawnAiring], grace: GraceMinutes) -> Int {
   var count = 0
   for index, airing in airings {
-    if may_fill(order, airings, index) and airing.billed >= order.rate { count += 1 }
+    if may_fill(order, airings, index, grace) and airing.billed >= order.rate { count += 1 }
   }
 
   min(count, order.spots)
@@ -139,13 +154,20 @@ fn billed_spots(order: DrawnOrder, airings: [DrawnAiring]) -> Int {
 
 // How many spots each order gets, for every way to pair the airings, and the most cents that a
 // pairing with those counts pays.
-fn possible_counts(orders: [DrawnOrder], airings: [DrawnAiring]) -> Map<List<Int>, Int> {
+fn possible_counts(
+  orders: [DrawnOrder],
+  airings: [DrawnAiring],
+  grace: GraceMinutes,
+) -> Map<List<Int>, Int> {
   var found = Map<List<Int>, Int>()
   found[List.filled(orders.size, 0)] = 0
   for index, airing in airings {
     for entry in found.entry_list() {
       for which, order in orders {
-        if entry.key[which] == order.spots or not may_fill(order, airings, index) { continue }
+        if entry.key[which] == order.spots or not may_fill(order, airings, index, grace) {
+          continue
+        }
+
         var more = copy entry.key
         more[which] += 1
         edit most = found.get_or_insert(more, 0)
@@ -160,14 +182,18 @@ fn possible_counts(orders: [DrawnOrder], airings: [DrawnAiring]) -> Map<List<Int
 data RankedSpot { which: Size, cover: Int, waits: Bool }
 
 // Every ordered spot, in the order in which they're filled.
-fn ranked_spots(orders: [DrawnOrder], airings: [DrawnAiring]) -> List<RankedSpot> {
+fn ranked_spots(
+  orders: [DrawnOrder],
+  airings: [DrawnAiring],
+  grace: GraceMinutes,
+) -> List<RankedSpot> {
   var spots = List<RankedSpot>()
   for which, order in orders {
     var unused = offered(orders, which, airings)
     for spot in 0..order.spots {
       cover = min(unused, order.audience)
       unused -= cover
-      waits = cover == order.audience and spot < order.spots - billed_spots(order, airings)
+      waits = cover == order.audience and spot < order.spots - billed_spots(order, airings, grace)
       spots.push(RankedSpot { which, cover, waits })
     }
   }
@@ -180,16 +206,17 @@ fn ranked_spots(orders: [DrawnOrder], airings: [DrawnAiring]) -> List<RankedSpot
 test "each spot in turn is filled, unless that would cost an earlier one" (
   orders: [DrawnOrder; 3],
   drawn: [DrawnAiring; 8],
+  grace: GraceMinutes,
 ) {
   airings = drawn.sorted_by(airing => airing.minute())
-  possible = possible_counts(orders, airings)
+  possible = possible_counts(orders, airings, grace)
   var counts = List.filled(orders.size, 0)
-  for spot in ranked_spots(orders, airings) {
+  for spot in ranked_spots(orders, airings, grace) {
     counts[spot.which] += 1
     if not possible.has(counts) { counts[spot.which] -= 1 }
   }
 
-  expect settle_drawn(orders, airings).deliveries.map(delivery => delivery.aired) == counts
+  expect settle_drawn(orders, airings, grace).deliveries.map(delivery => delivery.aired) == counts
 }
 
 type Room = Size where it <= 3
@@ -197,10 +224,11 @@ type Room = Size where it <= 3
 test "with later airings that fit one order alone, each spot is still filled in turn" (
   orders: [DrawnOrder; 3],
   drawn: [DrawnAiring; 8],
+  grace: GraceMinutes,
   rooms: [Room; 3],
 ) {
   airings = drawn.sorted_by(airing => airing.minute())
-  var possible = Set.of(possible_counts(orders, airings).keys())
+  var possible = Set.of(possible_counts(orders, airings, grace).keys())
   for which, room in rooms {
     for _ in 0..room {
       for counts in possible.keys() {
@@ -212,30 +240,37 @@ test "with later airings that fit one order alone, each spot is still filled in 
   }
 
   var counts = List.filled(orders.size, 0)
-  for spot in ranked_spots(orders, airings) {
+  for spot in ranked_spots(orders, airings, grace) {
     counts[spot.which] += 1
     if not possible.has(counts) { counts[spot.which] -= 1 }
   }
 
-  station = drawn_station(orders, airings)
+  station = drawn_station(orders, airings, grace)
   expect settlement.spots_with_room(station, samples.release(), rooms.map(room => Size(room)))
     == counts
 }
 
 // What an order lacks if this many of its spots air as ordered: billed spots, and audience.
-fn lack(orders: [DrawnOrder], which: Size, airings: [DrawnAiring], aired: Int) -> (Int, Int) {
-  (max(billed_spots(orders[which], airings) - aired, 0), owed(orders, which, airings, aired))
+fn lack(
+  orders: [DrawnOrder],
+  which: Size,
+  airings: [DrawnAiring],
+  aired: Int,
+  grace: GraceMinutes,
+) -> (Int, Int) {
+  (max(billed_spots(orders[which], airings, grace) - aired, 0), owed(orders, which, airings, aired))
 }
 
 test "an order lacks a billed spot or audience only for one that's at least as strict" (
   orders: [DrawnOrder; 3],
   drawn: [DrawnAiring; 8],
+  grace: GraceMinutes,
 ) {
   airings = drawn.sorted_by(airing => airing.minute())
-  deliveries = settle_drawn(orders, airings).deliveries
-  settled = List.filled_by(3, which => lack(orders, which, airings, deliveries[which].aired))
-  for counts, _ in possible_counts(orders, airings) {
-    other = List.filled_by(3, which => lack(orders, which, airings, counts[which]))
+  deliveries = settle_drawn(orders, airings, grace).deliveries
+  settled = List.filled_by(3, which => lack(orders, which, airings, deliveries[which].aired, grace))
+  for counts, _ in possible_counts(orders, airings, grace) {
+    other = List.filled_by(3, which => lack(orders, which, airings, counts[which], grace))
     for gainer in 0..3 {
       expect other[gainer] >= settled[gainer] or [0, 1, 2].any(loser => {
         other[loser] > settled[loser] and orders[loser].choice() <= orders[gainer].choice()
@@ -247,14 +282,15 @@ test "an order lacks a billed spot or audience only for one that's at least as s
 test "each order's spots, audience and payments agree with the model" (
   orders: [DrawnOrder; 3],
   drawn: [DrawnAiring; 8],
+  grace: GraceMinutes,
 ) {
   airings = drawn.sorted_by(airing => airing.minute())
-  statement = settle_drawn(orders, airings)
+  statement = settle_drawn(orders, airings, grace)
   for which, order in orders {
     var aired = 0, made_up = 0, paid_for_replacements = 0
     for index, line in statement.lines {
       if line.verdict == :fills(which) {
-        expect may_fill(order, airings, index)
+        expect may_fill(order, airings, index, grace)
         aired += 1
       } else if line.verdict is :makes_good(named, audience) and named == which {
         made_up += audience
@@ -272,12 +308,13 @@ test "each order's spots, audience and payments agree with the model" (
 test "no pairing that fills the same spots pays more" (
   orders: [DrawnOrder; 3],
   drawn: [DrawnAiring; 8],
+  grace: GraceMinutes,
 ) {
   airings = drawn.sorted_by(airing => airing.minute())
-  statement = settle_drawn(orders, airings)
+  statement = settle_drawn(orders, airings, grace)
   counts = statement.deliveries.map(delivery => delivery.aired)
   paid = statement.lines.filter(line => line.verdict is :fills(_)).sum(line => line.payable)
-  expect possible_counts(orders, airings).get(counts) == paid
+  expect possible_counts(orders, airings, grace).get(counts) == paid
 }
 
 // The rest knows no measure of strictness. It lists the airings that could fill each of two orders.
