@@ -2,6 +2,7 @@
 
 import time { DayNumber }
 import ./broadcast { DayStart, Grace, LocalTime, Window, whole_day }
+import ./guarantees
 
 // The price of one spot. Totals are Ints.
 pub type Cents = Int where 0 <= it < 1 << 32
@@ -75,6 +76,8 @@ pub data Release {
 }
 
 pub fn Order.fits(self, airing: Airing, station: Station) -> Bool {
+  claim result == guarantees.is_as_ordered(airing, self, station)
+
   // The exact rate is the only sign that a spot outside the hours was meant for this order.
   grace = if airing.billed == @rate { station.grace } else { 0 }
   airing.seconds == @seconds

@@ -14,23 +14,57 @@ spec fn is_within(at: Int, window: Window, day_starts: DayStart) -> Bool {
     and day * whole_day + day_starts + window.from <= at < day * whole_day + day_starts + window.to
 }
 
-// On this day, the time is early by no more than the station's grace, or late by less than it.
+// It's one of the window's days, and the time is early for it by no more than the station's grace,
+// or late by less than that.
 spec fn is_in_grace_on(day: Int, at: Int, window: Window, station: Station) -> Bool {
   since_start = at - day * whole_day - station.day_starts
-  0 < window.from - since_start <= station.grace or 0 <= since_start - window.to < station.grace
+  (early, late) = (window.from - since_start, since_start - window.to)
+  window.first_day <= day <= window.last_day
+    and (0 < early <= station.grace or 0 <= late < station.grace)
 }
 
 spec fn gets_grace(airing: Airing, order: Order, station: Station) -> Bool {
-  window = order.window
-  airing.billed == order.rate and any day in window.first_day..=window.last_day {
-    is_in_grace_on(day, airing.at, window, station)
-  }
+  day = (airing.at - station.day_starts).floor_div(whole_day)
+  airing.billed == order.rate
+    and (is_in_grace_on(day - 1, airing.at, order.window, station)
+      or is_in_grace_on(day, airing.at, order.window, station)
+      or is_in_grace_on(day + 1, airing.at, order.window, station))
+}
+
+// No other day's grace could reach the airing.
+pub proof fn every_day_gives_grace(day: Int, airing: Airing, order: Order, station: Station) {
+  require airing.billed == order.rate, is_in_grace_on(day, airing.at, order.window, station)
+  claim gets_grace(airing, order, station)
 }
 
 pub spec fn is_as_ordered(airing: Airing, order: Order, station: Station) -> Bool {
   (is_within(airing.at, order.window, station.day_starts) or gets_grace(airing, order, station))
     and airing.seconds == order.seconds
     and order.trailers.has(airing.trailer)
+}
+
+// An airing outside the hours passes only at the order's rate, and only if moving it by no more
+// than the station's grace would put it in them. So with no grace, it never does.
+pub proof fn grace_goes_no_further(airing: Airing, order: Order, station: Station) {
+  require is_as_ordered(airing, order, station)
+  require not is_within(airing.at, order.window, station.day_starts)
+  claim airing.billed == order.rate and station.grace > 0
+  claim any moved in airing.at - station.grace..=airing.at + station.grace {
+    is_within(moved, order.window, station.day_starts)
+  }
+
+  // It can be moved to the first or the last second of some day's hours.
+  spec day = (airing.at - station.day_starts).floor_div(whole_day)
+  ends_are_within(day - 1, order.window, station.day_starts)
+  ends_are_within(day, order.window, station.day_starts)
+  ends_are_within(day + 1, order.window, station.day_starts)
+}
+
+proof fn ends_are_within(day: Int, window: Window, day_starts: DayStart) {
+  claim if window.first_day <= day <= window.last_day {
+    is_within(day * whole_day + day_starts + window.from, window, day_starts)
+      and is_within(day * whole_day + day_starts + window.to - 1, window, day_starts)
+  }
 }
 
 spec fn fits_some_order(airing: Airing, station: Station) -> Bool {

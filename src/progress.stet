@@ -62,10 +62,23 @@ fn days_left(order: Order, logged: DayNumber, release: Release) -> Size {
 
 // The most airings that could still fit an order, if the clocks don't change.
 fn room(order: Order, station: Station, logged: DayNumber, release: Release) -> Size {
+  // With no grace, every day that's left has the same room.
+  claim if station.grace == 0 {
+    each_day = (order.window.to - order.window.from).ceil_div(max(station.spacing, 1))
+    result == each_day * days_left(order, logged, release)
+  }
+
   window = order.window
   (opens, closes) = (window.from - station.grace, window.to + station.grace)
   last_valid_day =
     order.trailers.filter_map(trailer => release.last_valid_days.get(trailer)).max() else return 0
+  proof settlement.count_valid_days(
+    order.trailers,
+    window.first_day,
+    window.last_day + 1,
+    max(last_valid_day + 1 - window.first_day, 0),
+    release,
+  )
 
   // The grace may cross into another day, so the log's end or an expiry can cut a day's hours
   // short. These times count from the start of broadcast day 0.

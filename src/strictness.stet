@@ -29,7 +29,7 @@ spec fn kept_spots(turns: [Turn], order: Int) -> Int {
 }
 
 // The days on which one of the trailers is valid are the first so many from `start`.
-proof fn count_valid_days(trailers: [Text], start: Int, end: Int, days: Int, release: Release) {
+pub proof fn count_valid_days(trailers: [Text], start: Int, end: Int, days: Int, release: Release) {
   require start <= end, days >= 0
   require every day in start..end {
     (day < start + days) == any trailer in trailers { is_valid_on(trailer, day, release) }
