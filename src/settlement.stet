@@ -124,7 +124,7 @@ pub fn settle(station: Station, release: Release) -> Statement {
   for order in 0..station.orders.size {
     invariant keeps_fills(paired, lines)
     invariant deliveries.size == order
-    invariant is_unsettled_from(order, lines)
+    invariant is_unsettled_from(order, lines)  // Later orders' replacements are still unused.
     invariant every done, delivery in deliveries {
       is_delivered(delivery, done, station.orders[done], lines)
         and uses_up(delivery, offered_audience(done, station, release))
