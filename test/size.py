@@ -25,7 +25,7 @@ def run(*options):
     return printed
 
 
-def check(station_count, order_count, spots):
+def check(station_count, order_count, spots, grace=0):
     """Airs every spot once at its own rate, so a right pairing leaves nothing to dispute."""
     draw = random.Random(1)
     orders, log = [], []
@@ -40,13 +40,16 @@ def check(station_count, order_count, spots):
             orders.append([station, order, *days, *hours, 30, "", spots, rate, 5000])
             while len(taken) < (order + 1) * spots:
                 minute = draw.randint(first, last) * 1440 + draw.randrange(opens * 60, closes * 60)
+                if grace and draw.random() < 0.3:
+                    drift = draw.randrange(-grace, grace)
+                    minute += (opens if drift < 0 else closes) * 60 + drift - minute % 1440
                 if minute not in taken:
                     taken.add(minute)
                     at = START + datetime.timedelta(minutes=minute)
                     log.append([station, minute, at.date(), at.time(), 30, "final", rate, "", ""])
 
-    stations = [[station, "06:00", 1] for station in range(station_count)]
-    write("stations.csv", "station day_starts spacing_minutes", stations)
+    stations = [[station, "06:00", 1, grace] for station in range(station_count)]
+    write("stations.csv", "station day_starts spacing_minutes grace_minutes", stations)
     write("trailers.csv", "trailer last_valid_day", [["final", "2027-01-29"]])
     write(
         "orders.csv",
@@ -55,7 +58,7 @@ def check(station_count, order_count, spots):
     )
     write("log.csv", "station airing date time seconds trailer billed replaces audience", log)
 
-    print(f"{len(log)} airings, {station_count} station(s)")
+    print(f"{len(log)} airings, {station_count} station(s), {grace} minutes' grace")
     sheet = run("--csv")
     rows = list(csv.DictReader(sheet.splitlines()))
     assert len(rows) == len(log)
@@ -67,3 +70,5 @@ def check(station_count, order_count, spots):
 
 check(station_count=500, order_count=40, spots=5)
 check(station_count=1, order_count=300, spots=10)
+check(station_count=500, order_count=40, spots=5, grace=5)
+check(station_count=1, order_count=300, spots=10, grace=5)
