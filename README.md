@@ -63,8 +63,8 @@ WBBB     news   100,000      2       30  final    2027-03-12 19:00
 ```
 
 - **Missed** is what an order would be owed even if every order used all its room. That's as many spots
-  as the spacing allows in its hours, on each day left that has a valid trailer. So missed is the least
-  that will be owed without more replacements, unless the clocks change.
+  as the spacing allows in its hours and their grace, from the end of the log until its trailers expire.
+  So missed is the least that will be owed without more replacements, unless the clocks change.
 - **To come** is the rest of what's owed.
 - **Behind** is what a station owes, less the share of each order's audience that falls on its days left.
   An order with plenty of days left misses nothing, so a slow station shows only as behind.
@@ -84,11 +84,12 @@ shows each. Columns may be in any order, and others are ignored. Write dates as 
 | stations.csv | `station` | Its name |
 | | `day_starts` | When its broadcast day starts. The hours before that belong to the day before |
 | | `spacing_minutes` | The least time from the start of one airing to the start of the next |
+| | `grace_minutes` | An optional column. How far outside an order's hours a spot may start, as a whole number from 0 to 5. Blank or missing means 0. See [Grace](#grace) |
 | | `logged_through` | An optional column, for `--as-of`. The last broadcast day that its log covers. Blank means the `--as-of` day |
 | trailers.csv | `trailer`, `last_valid_day` | A version, and the last broadcast day on which it may air |
 | orders.csv | `station`, `order` | The station, and an id that's unique among its orders |
 | | `first_day`, `last_day` | Broadcast days, both included |
-| | `from`, `to` | The hours on each of those days, such as 23:00 to 02:00. A spot has to start before `to` |
+| | `from`, `to` | The hours on each of those days, such as 23:00 to 02:00. A spot has to start before `to`, apart from any grace |
 | | `seconds`, `trailers` | The length, and the versions that will do, as in `teaser\|final`. Blank means any |
 | | `spots`, `rate`, `audience` | How many spots, and the price and the viewers of each |
 | a log | `station`, `airing` | The station, and an id that's unique among its airings, such as an invoice line |
@@ -129,6 +130,16 @@ Three more limits to know of:
   no. So if 20:00 says `yes` and 20:05 is blank, they count as 65 minutes apart, and both are paid.
 - **A spacing of 0 allows spots that overlap.** 30-second spots at 21:00:00 and 21:00:05 are both paid.
 
+### Grace
+Breaks drift. An ordinary airing that's billed at exactly an order's rate also fits its hours if, for one
+of the order's days, it starts no more than the station's `grace_minutes` before `from`, or less than that
+after `to`. So with 2 minutes, 20:00 to 23:00 takes 19:58:00 through 23:01:59. **A spot billed at any other
+amount gets no grace,** since the rate is our only sign that the station meant it for that order.
+
+Such an airing is paired, paid and counted like any other that fits, and in `--csv` its decision reads
+"fills prime within the grace". Grace makes no order more or less strict, and replacements get none. It
+may reach into the broadcast day before or after, but doesn't extend a trailer's last valid day.
+
 [NOTES.md](NOTES.md) has the finer rules, and any open questions.
 
 ## What's proved
@@ -138,6 +149,8 @@ These are proved of every station's settlement, from its orders and airings as t
 - Two airings that are closer than the minimum spacing never both earn.
 - An airing counts toward at most one order. If it fills one, it's paid the rate or what was billed,
   whichever is less.
+- An airing outside an order's hours fits it just when it's within the station's grace, is billed at
+  exactly its rate, and has its length and trailer. With no grace, it never does.
 - If an airing is turned down for its trailer or its spacing, for fitting no order, or as an unsound
   replacement, that reason is true.
 - A replacement that counts names the order, and aired before the opening at the ordered length. Its
@@ -151,6 +164,8 @@ These are proved of every station's settlement, from its orders and airings as t
 
 And of `--as-of`:
 - A station keeps just the airings up to the end of its logged-through day.
+- With no grace, an order's room is its daily hours over the spacing, rounded up, for each day left that
+  has a valid trailer.
 - Each order's missed and to come add up to what it's owed, and neither is negative.
 - A replacement that airs as asked, after the `--as-of` day, has the right length and a valid trailer that
   its order allows, and is before the opening. There's always some time in which to air it.
@@ -158,8 +173,8 @@ And of `--as-of`:
 
 **Checked on every run.** The search for a pairing isn't proved. Its answer has to pass a check, or the
 program stops with no report. It's proved that if it passes:
-- An airing fills only an order whose window, length and trailer it has, and no order gets more spots
-  than we bought.
+- An airing fills only an order whose length and trailer it has, in its window or by grace as above. No
+  order gets more spots than we bought.
 - An airing is left over only if every order that it could fill is full.
 - If an order lacks a spot that may not wait, as counted above, every airing that could fill it fills it
   or an order that's at least as strict. No other pairing could give it more, except at the cost of such
@@ -168,14 +183,15 @@ program stops with no report. It's proved that if it passes:
 **Only tested,** against a model that tries every pairing: that the search passes its check, how ties
 between equally strict orders are broken, that the spots which may wait do so and in what order, and that
 no other way of filling the same spots would pay more. **Only tested,** on generated orders: that one counts
-as stricter if another could take all of its airings and more. **Only tested,** by examples: which
+as stricter if another could take all of its airings and more, grace aside. **Only tested,** by examples: which
 of an order's replacements is used first and which gets what another wasn't billed for, reading and sorting
-the files, and the report with its totals.
+the files, and the report with its totals and its words "within the grace".
 
 **Only tested,** of `--as-of`: against that model, how many spots an order would get with its room. On
-generated logs, that no later ordinary airings leave an order owed less than it has missed. By examples,
-the room itself, how far a station is behind, how many replacements to ask for and with which of the
-allowed trailers, and that the rest of the report sees only the airings that are kept.
+generated logs, that no later ordinary airings leave an order owed less than it has missed. On generated
+orders, that with a grace no more spots can air than there's room for. By examples, how far a station is
+behind, how many replacements to ask for and with which of the allowed trailers, and that the rest of the
+report sees only the airings that are kept.
 
 100,000 airings on 500 stations take about 2 seconds. The time grows much faster within one station:
 3,000 airings on 300 overlapping orders take about a second, and 15,000 on 1,000 take from 10 seconds to
