@@ -143,32 +143,41 @@ may reach into the broadcast day before or after, but doesn't extend a trailer's
 [NOTES.md](NOTES.md) has the finer rules, and any open questions.
 
 ## What's proved
-These are proved of every station's settlement, from its orders and airings as they were read:
-- Payable and disputed cents add up to the bill, for each airing and in all, and neither is negative.
-- An expired trailer earns no money, fills no order and makes up for none.
-- Two airings that are closer than the minimum spacing never both earn.
+The proofs cover one station at a time, from its orders and airings as they were read to the figures that
+the report is given. They hold for every run that ends in a report. They don't say that every run does.
+
+Of money and audience:
+- Payable and disputed cents add up to the bill, for each airing and each station, and neither is negative.
+- A trailer that airs after its last valid broadcast day earns no money, fills no order and makes up for none.
+- Two airings that start closer than the minimum spacing never both earn, if their `daylight_saving` marks
+  are right.
 - An airing counts toward at most one order. If it fills one, it's paid the rate or what was billed,
   whichever is less.
-- An airing outside an order's hours fits it just when it's within the station's grace, is billed at
-  exactly its rate, and has its length and trailer. With no grace, it never does.
-- If an airing is turned down for its trailer or its spacing, for fitting no order, or as an unsound
-  replacement, that reason is true.
-- A replacement that counts names the order, and aired before the opening at the ordered length. Its
-  trailer is one of the order's, unless all of those had expired.
-- Sound replacements make up an order's missed audience as far as their own goes, at up to one spot's
-  each. One is called unneeded only if its order is owed nothing.
-- A replacement that counts is paid at most the rate, and at least its share, if that much was billed.
-  Together, an order's replacements are paid for the audience that they make up, at the order's cost per
-  viewer, rounded down to a cent. They get less only if each has the rate or all that it was billed.
-- Each order's audience aired, made up and owed adds up to what was ordered, and none is negative.
+- An ordinary airing outside an order's hours fits it if it's within the station's grace, is billed at
+  exactly its rate, and has its length and trailer. Otherwise it doesn't.
+- If an airing is turned down for its trailer or its spacing, for fitting no order, or for breaking a rule
+  for replacements, that reason is true.
+- Each order's audience aired, made up and owed adds up to what was ordered, and none is negative. A spot
+  that fills an order counts as aired in full, even after the opening.
 
-And of `--as-of`:
+Of replacements:
+- One counts only if it names the order, and aired before the opening at the ordered length. Its trailer
+  is one of the order's, unless all of those had expired.
+- Those that meet that rule, with a valid trailer and enough spacing, make up as much of the missed audience
+  as they have viewers, at up to one spot's each. One is called unneeded only if its order is owed nothing.
+- Each is paid at most the rate. It gets at least the share of the rate for the viewers that it makes up,
+  if that much was billed. Those may be fewer than it had, if another replacement was used first.
+- Together, an order's replacements are paid for the audience that they make up, at the order's cost per
+  viewer, rounded down to a cent. They get less only if each that counts has the rate or all that it was billed.
+
+Of `--as-of`:
 - A station keeps just the airings up to the end of its logged-through day.
 - With no grace, an order's room is its daily hours over the spacing, rounded up, for each day left that
   has a valid trailer.
-- Each order's missed and to come add up to what it's owed, and neither is negative.
-- A replacement that airs as asked, after the `--as-of` day, has the right length and a valid trailer that
-  its order allows, and is before the opening. There's always some time in which to air it.
+- Each order's missed and to come add up to what it's owed, and neither is negative. How much of it is
+  missed is only tested.
+- A replacement that airs as asked, after the `--as-of` day, isn't turned down for its length, its trailer
+  or being late. It still needs an audience and enough spacing. Its deadline is always after that day's end.
 - It's "too late" just when the next day has no valid trailer, or doesn't start before the opening.
 
 **Checked on every run.** The search for a pairing isn't proved. Its answer has to pass a check, or the
@@ -176,23 +185,24 @@ program stops with no report. It's proved that if it passes:
 - An airing fills only an order whose length and trailer it has, in its window or by grace as above. No
   order gets more spots than we bought.
 - An airing is left over only if every order that it could fill is full.
-- If an order lacks a spot that may not wait, as counted above, every airing that could fill it fills it
-  or an order that's at least as strict. No other pairing could give it more, except at the cost of such
-  an order. That covers every order that's still owed audience.
+- An order never goes short for the sake of a more flexible one, apart from its spots that
+  [may wait](#how-it-decides). If it lacks any other spot, as it does whenever it's owed audience, no pairing
+  could give it more without taking from an order that's at least as strict.
 
-**Only tested,** against a model that tries every pairing: that the search passes its check, how ties
-between equally strict orders are broken, that the spots which may wait do so and in what order, and that
-no other way of filling the same spots would pay more. **Only tested,** on generated orders: that one counts
-as stricter if another could take all of its airings and more, grace aside. **Only tested,** by examples: which
-of an order's replacements is used first and which gets what another wasn't billed for, reading and sorting
-the files, and the report with its totals and its words "within the grace".
+**Only tested:**
+- Against a model that tries every pairing: that the search passes its check, how ties between equally
+  strict orders are broken, that the spots which may wait do so and in what order, and that no other way of
+  filling the same spots would pay more. Also how many spots an order would get with its room, which
+  decides what's missed.
+- On generated orders and logs: that an order counts as stricter if another could take all of its airings
+  and more, grace aside. That no later ordinary airings leave an order owed less than it has missed. That
+  with a grace, no more spots can air than there's room for.
+- By examples: reading and sorting the files, and all that's printed, including the totals and the words
+  "within the grace". Which of an order's replacements is used first, and which gets what another wasn't
+  billed for. For `--as-of`, how far a station is behind, how many replacements to ask for and with which
+  of the allowed trailers, and that the rest of the report sees only the airings that are kept.
 
-**Only tested,** of `--as-of`: against that model, how many spots an order would get with its room. On
-generated logs, that no later ordinary airings leave an order owed less than it has missed. On generated
-orders, that with a grace no more spots can air than there's room for. By examples, how far a station is
-behind, how many replacements to ask for and with which of the allowed trailers, and that the rest of the
-report sees only the airings that are kept.
-
+## Speed
 100,000 airings on 500 stations take about 2 seconds. The time grows much faster within one station:
 3,000 airings on 300 overlapping orders take about a second, and 15,000 on 1,000 take from 10 seconds to
 over a minute. A report with `--as-of` pairs each station twice, and takes about twice as long.
