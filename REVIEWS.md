@@ -52,3 +52,48 @@ I saw each of these. They follow the written rules, or need input that's damaged
 The limits that the owner has already accepted still behave as README.md and NOTES.md say: a discounted
 spot gives way, the bill breaks no tie, `daylight_saving` is trusted, a spacing of 0 allows overlaps, and
 a replacement with one viewer can be paid for a free one's audience.
+
+## 2027-01-08, a second review, of 2b050f5
+**No bug found.** Gap 10 comes closest, but it follows the rule for ties that the owner has kept.
+
+### What I tried
+I looked at what the first review doesn't list.
+- 6,000 drawn stations against a new throwaway model, with and without `--as-of`. A quarter had 25 to 70
+  orders, with many ties. They agreed on each order's spots, each replacement's pay and viewers, and the
+  audience made up and owed. The report's bills, credits and totals agreed with `--csv`.
+- All 31,000 rows of "Replacements to ask for" had the right spots, length, trailer and deadline. Then I aired
+  what was asked and ran again. That left 27 orders owed more than had been to come. Cut down to a few
+  orders, 23 of those cases were gap 10, and 4 were ties at stations with audience still to come.
+- Cells that only look blank, trailers that only look alike, ways to write yes and no, logs joined by `cat`,
+  hours that meet midnight or the day's start, and `--first-show`.
+- Empty and repeated options, of which the last wins, and paths with `..`, braces or bytes that aren't UTF-8.
+- Size: 10,500 log files with 256 file descriptors, a log of 300 MB, and at one station 5,000 one-spot orders,
+  20,000 replacements, or 9,000 airings at mixed discounts. None took much over 3 seconds.
+
+### More gaps for the owner to decide
+I saw each of these. "Prime" is as above, and the numbers go on from there.
+
+10. **A station can air every replacement that we ask for, and owe as much on that order as before.** Give prime
+    two spots. Add "early", an equally strict spot on the 8th from 18:00 to 21:00, at 400.00 for 20,000 viewers.
+    The log has an airing on the 8th at 20:40, billed 2,500.00, and a free replacement for prime on the 9th,
+    with 50,000 viewers.
+    - `--as-of 2027-03-10` pays the 2,500.00, and asks for one replacement for each order.
+    - Both air on the 11th, free, with 100,000 and 20,000 viewers. I'd expect nothing owed or disputed.
+    - But the 20:40 airing moves to early, whose replacement is called unneeded. We request a credit of
+      2,100.00, prime is still owed 50,000, and `--as-of 2027-03-11` asks for another replacement.
+
+    At equal rates there's no credit, but the 50,000 are still owed. README.md warns of such a credit, but
+    not of the second request.
+11. **A placeholder in `replaces` loses a good spot.** Prime airs as ordered, with `N/A`, `-`, `0` or a
+    no-break space in that cell. We request all 2,500.00, since it "replaces an order that we didn't place".
+    A station that fills its blanks so would have its whole bill disputed. `Final` for `final` costs the same.
+12. **We can ask for more replacements than the spacing allows.** Give prime 30 spots from the 1st to the 11th,
+    with none aired and 30 minutes' spacing. `--as-of 2027-03-11` asks for 30 before 19:00 on the 12th, with
+    no warning. Only 26 fit between 06:00 and then.
+13. **A replacement can't be too early.** One dated 2026-03-12, a year before the campaign, is paid 2,500.00 and
+    clears prime's audience.
+14. **A midnight first show is on the calendar's day, not the broadcast day.** `--first-show 00:01` means the
+    night of the 11th, so a replacement at noon on the 12th is refused as late. For the night of the 12th,
+    write 24:01. The report's heading shows the time that was taken, but `--csv` doesn't.
+15. **Two slips in an order are read without a word.** A rate of `2.500`, meant as 2,500.00, is 2.50, and we
+    request 2,497.50. Hours of `11:00` to `1:00`, meant as midday, run for 14 hours and take an airing at 20:40.
