@@ -963,3 +963,90 @@ test "an airing inside the hours isn't preferred, and a replacement gets no grac
     expected,
   )
 }
+
+test "a station that airs both replacements that we ask for owes nothing" with scenarios {
+  expected = """
+    Bills
+    Station    Billed   Payable  Disputed  Audience owed
+    KAAA     2,500.00  2,500.00      0.00              0
+    Total    2,500.00  2,500.00      0.00              0
+
+    Credits to request
+    None.
+
+    Replacement spots
+    Station  Airing  Order  Payable  Decision
+    KAAA     K2      prime     0.00  prime has nothing left to make up
+    KAAA     K3      prime     0.00  makes up 100,000 of 100,000 viewers
+    KAAA     K4      early     0.00  makes up 20,000 of 20,000 viewers
+
+    Audience still owed before 2027-03-12 19:00
+    None.
+
+    Progress as of 2027-03-11
+    Station  Logged through  Owed  To come  Missed  Behind
+    KAAA     2027-03-11         0        0       0       0
+    Total                       0        0       0       0
+
+    Replacements to ask for
+    None.
+
+    """
+  expect_report(
+    "--as-of 2027-03-11",
+    [stations_header, "KAAA,06:00,15"],
+    ["final,2027-03-14"],
+    [
+      "KAAA,prime,2027-03-08,2027-03-08,20:00,23:00,30,,2,2500.00,100000",
+      "KAAA,early,2027-03-08,2027-03-08,18:00,21:00,30,,1,400.00,20000",
+    ],
+    [
+      "KAAA,K1,2027-03-08,20:40,30,final,2500.00,,",
+      "KAAA,K2,2027-03-09,12:00,30,final,0.00,prime,50000",
+      "KAAA,K3,2027-03-11,12:00,30,final,0.00,prime,100000",
+      "KAAA,K4,2027-03-11,13:00,30,final,0.00,early,20000",
+    ],
+    expected,
+  )
+}
+
+test "a spot that's covered in full comes after an equally strict one only" with scenarios {
+  expected = """
+    station,airing,aired,order,billed,payable,disputed,decision
+    KAAA,A1,2027-03-08 20:40,prime,1000.00,1000.00,0.00,fills prime
+    KAAA,A2,2027-03-09 12:00,,0.00,0.00,0.00,prime has nothing left to make up
+    KAAA,A3,2027-03-09 13:00,early,0.00,0.00,0.00,"makes up 20,000 of 20,000 viewers"
+    WBBB,B1,2027-03-08 20:40,early,1000.00,1000.00,0.00,fills early
+    WBBB,B2,2027-03-09 12:00,prime,0.00,0.00,0.00,"makes up 50,000 of 100,000 viewers"
+    WBBB,B3,2027-03-09 13:00,,0.00,0.00,0.00,early has nothing left to make up
+    WCCC,C1,2027-03-08 20:40,early,1000.00,1000.00,0.00,fills early
+    WCCC,C2,2027-03-09 12:00,prime,0.00,0.00,0.00,"makes up 50,000 of 100,000 viewers"
+    WCCC,C3,2027-03-09 13:00,,0.00,0.00,0.00,early has nothing left to make up
+
+    """
+  expect_report(
+    "--csv",
+    [stations_header, "KAAA,06:00,15", "WBBB,06:00,15", "WCCC,06:00,15"],
+    ["final,2027-03-14"],
+    [
+      "KAAA,prime,2027-03-08,2027-03-08,20:00,23:00,30,,1,1000.00,100000",
+      "KAAA,early,2027-03-08,2027-03-08,18:00,21:00,30,,1,1000.00,20000",
+      "WBBB,prime,2027-03-08,2027-03-08,20:00,23:00,30,,1,1000.00,100000",
+      "WBBB,early,2027-03-08,2027-03-08,18:00,21:00,30,,1,1000.00,20000",
+      "WCCC,prime,2027-03-08,2027-03-08,20:00,23:00,30,,1,1000.00,100000",
+      "WCCC,early,2027-03-08,2027-03-08,19:00,21:00,30,,1,1000.00,20000",
+    ],
+    [
+      "KAAA,A1,2027-03-08,20:40,30,final,1000.00,,",
+      "KAAA,A2,2027-03-09,12:00,30,final,0.00,prime,50000",
+      "KAAA,A3,2027-03-09,13:00,30,final,0.00,early,20000",
+      "WBBB,B1,2027-03-08,20:40,30,final,1000.00,,",
+      "WBBB,B2,2027-03-09,12:00,30,final,0.00,prime,50000",
+      "WBBB,B3,2027-03-09,13:00,30,final,0.00,early,19999",
+      "WCCC,C1,2027-03-08,20:40,30,final,1000.00,,",
+      "WCCC,C2,2027-03-09,12:00,30,final,0.00,prime,50000",
+      "WCCC,C3,2027-03-09,13:00,30,final,0.00,early,20000",
+    ],
+    expected,
+  )
+}
