@@ -1,6 +1,7 @@
 import time { Date }
 import ./broadcast { Window, hour, minute }
 import ./campaign { Airing }
+import ./report { Account }
 import ./samples { airing, clock, release, window }
 
 fn day(in_march: Int) -> DayNumber { samples.march(in_march).day_number() }
@@ -247,5 +248,91 @@ test "no later ordinary airings leave an order owed less than it has missed" (
       expect outlook.missed <= later.deliveries[index].owed
       expect outlook.missed + outlook.to_come == now.deliveries[index].owed
     }
+  }
+}
+
+// A free replacement with a full spot's audience for each spot that the report asks for.
+fn asked_for(station: Station, as_of: Weekday) -> List<Airing> {
+  account = Account { station, statement: settlement.settle(station, release()) }
+  printed = report.mid_campaign([account], day(as_of), release())
+  rows = printed.cut_text("Air before\n").1 else return []
+
+  var airings = List<Airing>(), at = samples.at(as_of + 1, "06:00")
+  for row in rows.lines() {
+    [_, id, _, spots, seconds, trailer, ..] = row.words().list() else panic("a short row")
+    order = station.orders.first_where(each => each.id == id) else panic("not an order")
+    for _ in 0..(spots.to_int() else panic("not a number")) {
+      airings.push(Airing {
+        id: "{at}",
+        at,
+        seconds: seconds.to_int() else panic("not a number"),
+        trailer,
+        billed: 0,
+        replaces: id,
+        audience: order.audience,
+      })
+
+      at += station.spacing
+    }
+  }
+
+  airings
+}
+
+type Viewers = Int where 1 <= it <= 9
+
+// These orders share an evening, so they compete for its airings and are often equally strict.
+data Rival {
+  from: EveningHour,
+  is_long: Bool,
+  spots: Few,
+  rate: Few,
+  audience: Viewers,
+  offers: [Viewers?; 2],  // The replacements that it has had so far.
+}
+
+data Evening { rivals: [Rival; 3], billed: [Few?; 4] }
+
+fn Evening.station(self) -> Station {
+  var station = samples.station([], [])
+  for index, slot in @billed {
+    billed = slot else continue
+    station.airings.push(Airing {
+      ..airing(8, ["20:00", "21:00", "21:30", "22:00"][index]),
+      billed,
+    })
+  }
+
+  for index, rival in @rivals {
+    hours = window(8, 8, "{rival.from}:00", "{rival.from + 2 + Int(rival.is_long)}:00")
+    station.orders.push(Order {
+      ..samples.order("{index}", hours),
+      spots: rival.spots,
+      rate: rival.rate,
+      audience: rival.audience,
+    })
+
+    for nth, offer in rival.offers {
+      audience = offer else continue
+      station.airings.push(Airing {
+        ..airing(9, "1{index}:{3 * nth}0"),
+        replaces: "{index}",
+        audience,
+      })
+    }
+  }
+
+  station
+}
+
+test "a station with nothing to come owes nothing once it has aired all that we ask for" (
+  evenings: [Evening; 16],
+) {
+  for evening in evenings {
+    var station = evening.station()
+    expect assessed(station, 10).to_come() == 0
+
+    station.airings.append(asked_for(station, 10))
+    expect settlement.settle(station, release()).audience_owed() == 0
   }
 }
