@@ -21,13 +21,16 @@ None.
 11. An airing outside an order's hours fills it only within the station's grace, and only if it's billed at
     that order's rate.
 12. A station's grace changes nothing for the others, and a grace of 0 changes nothing at all.
+13. A station with nothing to come owes nothing once it has aired all the spots that we ask for, as sound
+    replacements with a full spot's audience each.
 
 ## Other rules
 - The stricter of two orders is the one with less airtime to choose from, and then the one that accepts
   fewer trailers. Days after all of an order's trailers have expired don't count, and nor does a trailer
   that expired before the order began. If that leaves a tie, they're counted after all.
-- Of equally strict spots, the one with less replacement audience on offer is filled first, then the
-  one with the higher rate, and then the one whose order's id sorts first. The bill doesn't break the tie.
+- Of equally strict spots, those that replacements cover in full are filled after the others. Next, the one
+  with less replacement audience on offer is filled first, then the one with the higher rate, and then the
+  one whose order's id sorts first. The bill doesn't break the tie.
 - An unpaid airing counts for spacing, since viewers saw it. Spacing is judged from the log alone, and
   the later of two close airings is the one disputed, whichever orders they fit. So with 15 minutes'
   spacing, of 20:00, 20:10 and 20:20 only the first can be paid.

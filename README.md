@@ -104,7 +104,8 @@ shows each. Columns may be in any order, and others are ignored. Write dates as 
 2. Ordinary airings are paired with orders by window, length and trailer. Stricter orders come first,
    apart from spots that wait until last (see below). Each airing is paid its order's rate or what was
    billed, whichever is less. The stricter order is the one with less airtime before its trailers expire,
-   and then the one with fewer trailers.
+   and then the one with fewer trailers. Of equally strict spots, those that replacements cover in full are
+   filled after those that they don't.
 3. Replacements make up for what their order still misses. One has to air before the opening, with the
    ordered length and trailer. It counts for its audience, up to one spot's, and earns that share of
    the rate. Several small ones can add up.
@@ -196,7 +197,8 @@ program stops with no report. It's proved that if it passes:
   decides what's missed.
 - On generated orders and logs: that an order counts as stricter if another could take all of its airings
   and more, grace aside. That no later ordinary airings leave an order owed less than it has missed. That
-  with a grace, no more spots can air than there's room for.
+  with a grace, no more spots can air than there's room for. That a station with nothing to come owes
+  nothing once it has aired all that we ask for, as sound replacements with a full spot's audience each.
 - By examples: reading and sorting the files, and all that's printed, including the totals and the words
   "within the grace". Which of an order's replacements is used first, and which gets what another wasn't
   billed for. For `--as-of`, how far a station is behind, how many replacements to ask for and with which

@@ -199,7 +199,9 @@ fn ranked_spots(
   }
 
   spots.sorted_by(spot => {
-    (spot.waits, orders[spot.which].choice(), spot.cover, -orders[spot.which].rate, spot.which)
+    order = orders[spot.which]
+    still_lacks = order.audience - spot.cover
+    (spot.waits, order.choice(), still_lacks == 0, spot.cover, -order.rate, spot.which)
   })
 }
 

@@ -370,9 +370,10 @@ fn fill_orders(station: Station, release: Release, edit lines: List<Line>) {
 // Some of an order's spots, and the audience that replacements could make up for each of them.
 type Turn { order: Size, spots: SpotCount, cover: Int, waits: Bool = false }
 
-// The strictest orders come first, and among equals those with the least cover, then the dearest.
-// But spots that replacements cover in full wait until last, as far as the bill suggests that they
-// were missed.
+// The strictest orders come first. Among equals, spots that replacements cover in full come last,
+// so that they never take an airing from one that needs it. Then it's the least cover first, and
+// then the dearest. But covered spots wait until after every order's others, as far as the bill
+// suggests that they were missed.
 fn turns_of(station: Station, release: Release, lines: [Line]) -> List<Turn> {
   claim are_ranked(result, station.orders, release)
   claim every index, order in station.orders { all_spots(result, index) == order.spots }
@@ -397,7 +398,8 @@ fn turns_of(station: Station, release: Release, lines: [Line]) -> List<Turn> {
 
   turns.sorted_by(turn => {
     order = station.orders[turn.order]
-    (turn.waits, flexibility(order, release), turn.cover, -order.rate)
+    is_covered = turn.cover == order.audience
+    (turn.waits, flexibility(order, release), is_covered, turn.cover, -order.rate)
   })
 }
 
