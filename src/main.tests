@@ -1050,3 +1050,40 @@ test "a spot that's covered in full comes after an equally strict one only" with
     expected,
   )
 }
+
+test "a placeholder counts as blank, unless it's the id of the station's order" with scenarios {
+  expected = """
+    station,airing,aired,order,billed,payable,disputed,decision
+    KAAA,K1,2027-03-08 20:00,prime,2500.00,2500.00,0.00,fills prime
+    KAAA,K2,2027-03-08 20:20,prime,2500.00,2500.00,0.00,fills prime
+    KAAA,K3,2027-03-08 20:40,prime,2500.00,2500.00,0.00,fills prime
+    KAAA,K4,2027-03-08 21:00,prime,2500.00,2500.00,0.00,fills prime
+    KAAA,K5,2027-03-08 21:20,prime,2500.00,2500.00,0.00,fills prime
+    KAAA,K6,2027-03-08 21:40,,2500.00,0.00,2500.00,replaces an order that we didn't place
+    KAAA,K7,2027-03-09 12:00,,2500.00,0.00,2500.00,replacement has no audience
+    WBBB,B1,2027-03-08 20:00,0,400.00,400.00,0.00,fills 0
+    WBBB,B2,2027-03-08 21:00,0,400.00,200.00,200.00,"makes up 10,000 of 20,000 viewers"
+
+    """
+  expect_report(
+    "--csv",
+    [stations_header, "KAAA,06:00,15", "WBBB,06:00,15"],
+    ["final,2027-03-14"],
+    [
+      "KAAA,prime,2027-03-08,2027-03-08,20:00,23:00,30,,7,2500.00,100000",
+      "WBBB,0,2027-03-08,2027-03-08,20:00,23:00,30,,2,400.00,20000",
+    ],
+    [
+      "KAAA,K1,2027-03-08,20:00,30,final,2500.00,N/A,",
+      "KAAA,K2,2027-03-08,20:20,30,final,2500.00,n/a,N/a",
+      "KAAA,K3,2027-03-08,20:40,30,final,2500.00,-,-",
+      "KAAA,K4,2027-03-08,21:00,30,final,2500.00,0,0",
+      "KAAA,K5,2027-03-08,21:20,30,final,2500.00,\u{a0}, \u{a0} \u{a0}",
+      "KAAA,K6,2027-03-08,21:40,30,final,2500.00,none,",
+      "KAAA,K7,2027-03-09,12:00,30,final,2500.00,prime,N/A",
+      "WBBB,B1,2027-03-08,20:00,30,final,400.00,-,20000",
+      "WBBB,B2,2027-03-08,21:00,30,final,400.00,0,10000",
+    ],
+    expected,
+  )
+}
