@@ -216,6 +216,86 @@ test "a mistake in a log is refused" {
   expect log_refusal("750.25", "1,750.25").starts_with("line 2: ")
 }
 
+table Filler | text: Str              | is_placeholder: Bool {
+  dash       | "-"                    | true
+  zero       | "0"                    | true
+  upper      | "N/A"                  | true
+  lower      | "n/a"                  | true
+  mixed      | "n/A"                  | true
+  no_break   | "\u{a0}"               | true
+  spaces     | "\u{a0}  \u{a0}\u{a0}" | true
+  dashes     | "--"                   | false
+  zeros      | "00"                   | false
+  no_slash   | "NA"                   | false
+  not_alone  | "N/A\u{a0}"            | false
+  em_space   | "\u{2003}"             | false
+  number     | "4500"                 | false
+}
+
+table Wrapping | mark: Str {
+  bare         | ""
+  padded       | " "
+  quoted       | "\""
+}
+
+data FilledRow { is_airing: Bool, replaces: Filler, audience: Filler, wrapping: Wrapping }
+
+fn FilledRow.line(self, id: Int, replaces: Str, audience: Str) -> Text {
+  start = if @is_airing { "KAAA,{id},2027-03-09,1{id}:00,30,final,750.25" } else { ",,,,,," }
+  mark = @wrapping.mark
+  "{start},{mark}{replaces}{mark},{mark}{audience}{mark}\n"
+}
+
+// What's read, or else why it's refused.
+fn outcome(attempt: fn() -> Station fails InputError) -> (Station?, Text) {
+  station = attempt() catch e { return (none, e.message) }
+  (station, "accepted")
+}
+
+// Each of two stations has an order whose id may look like a placeholder.
+fn read_with_ids(own: Filler, other: Filler, log_csv: Str) -> Station {
+  [header, row] = orders.lines() else panic("there's one order")
+  rows = [header, row.replace("late", own.text), row.replace("KAAA,late", "WBBB,{other.text}")]
+  read(stations + "WBBB,06:00,15\n", orders_csv: rows.join("\n"), log_csv: log_csv)
+}
+
+test "a placeholder gives exactly the answer that a blank would" (
+  rows: [FilledRow; 3],
+  own: Filler,
+  other: Filler,
+) {
+  var filled: Text = log, blank: Text = log
+  for id, row in rows {
+    names_order = row.is_airing and row.replaces == own
+    filled.add(row.line(id, row.replaces.text, row.audience.text))
+    blank.add(
+      row.line(
+        id,
+        if row.replaces.is_placeholder and not names_order { "" } else { row.replaces.text },
+        if row.audience.is_placeholder { "" } else { row.audience.text },
+      )
+    )
+    expect outcome(() => read_with_ids(own, other, filled))
+      == outcome(() => read_with_ids(own, other, blank))
+  }
+}
+
+test "an order's id, and any other text, isn't taken for a placeholder" {
+  (cell, own) = (each(Filler.all), each(Filler.all))
+  filled = log.replace(",,\n", ",{cell.text},\n")
+  is_kept = cell == own or not cell.is_placeholder
+  expect read_with_ids(own, cell, filled).airings[0].replaces
+    == if is_kept { some("{cell.text}") } else { none }
+}
+
+test "a placeholder is blank only in a log's replaces and audience" {
+  cell = each("-", "N/A", "\u{a0}")
+  expect log_refusal("750.25", cell).starts_with("line 2: billed: ")
+  expect read(log_csv: log.replace("final", cell)).airings[0].trailer == cell
+  expect order_refusal("9000", cell).starts_with("line 2: audience: ")
+  expect log_refusal(",,\n", ",,{each("--", "NA", "\u{2003}")}\n").starts_with("line 2: audience: ")
+}
+
 test "a file needs all its columns, even if it has no rows" {
   expect log_refusal("replaces", "makegood") == "there's no column named replaces"
   expect refusal(() => read(log_csv: "")) == "there's no column named station"
