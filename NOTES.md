@@ -23,6 +23,7 @@ None.
 12. A station's grace changes nothing for the others, and a grace of 0 changes nothing at all.
 13. A station with nothing to come owes nothing once it has aired all the spots that we ask for, as sound
     replacements with a full spot's audience each.
+14. A placeholder gives exactly the answer that a blank would.
 
 ## Other rules
 - The stricter of two orders is the one with less airtime to choose from, and then the one that accepts
@@ -77,6 +78,8 @@ None.
   doesn't start before the opening.
 - An unknown trailer or `replaces` in a log is disputed. An unknown station, an unknown trailer in an
   order, or a repeated id stops the run.
+- Spaces and tabs around a cell are dropped before it's compared with a placeholder or an order's id. The
+  only no-break space is U+00A0. A row that holds nothing but placeholders is skipped, like a blank one.
 - An order has to begin before the opening, and its hours can't cross the start of a broadcast day.
 - A time after the year 9999, such as 24:00 on 9999-12-31, stops the run.
 - The order of rows and of log files makes no difference.

@@ -98,6 +98,11 @@ shows each. Columns may be in any order, and others are ignored. Write dates as 
 | | `replaces`, `audience` | For a replacement spot, the order that it's for and its viewers. Otherwise blank |
 | | `daylight_saving` | An optional column. If the clocks change during the campaign, put `yes` on every airing in daylight saving time, so that spacing is measured rightly |
 
+In a log's `replaces` and `audience`, these placeholders count as blank: `-`, `0`, `N/A` in any letter case,
+and a cell with only spaces and no-break spaces. The exception is a `replaces` that's exactly the id of one of
+that station's orders. **Other placeholders aren't recognized.** With `none` under `replaces`, a spot is
+disputed as a replacement for an order that we didn't place, and under `audience` it's bad input.
+
 ## How it decides
 1. An airing earns nothing if its trailer is unknown or expired, or if it starts too soon after the
    station's previous airing.
@@ -199,6 +204,7 @@ program stops with no report. It's proved that if it passes:
   and more, grace aside. That no later ordinary airings leave an order owed less than it has missed. That
   with a grace, no more spots can air than there's room for. That a station with nothing to come owes
   nothing once it has aired all that we ask for, as sound replacements with a full spot's audience each.
+- On generated logs: that a placeholder is read just as a blank is.
 - By examples: reading and sorting the files, and all that's printed, including the totals and the words
   "within the grace". Which of an order's replacements is used first, and which gets what another wasn't
   billed for. For `--as-of`, how far a station is behind, how many replacements to ask for and with which

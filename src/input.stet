@@ -154,7 +154,46 @@ data LogRow {
 
 LogRow is csv.Csv
 
-pub fn Campaign.add_log(edit self, text: Str) { each_row<LogRow>(text, row => @add_airing(row)) }
+pub fn Campaign.add_log(edit self, text: Str) {
+  cleared = @clear_placeholders(text) catch e { fail malformed(e) }
+  each_row<LogRow>(cleared, row => @add_airing(row))
+}
+
+// What some stations write in place of a blank.
+fn is_placeholder(cell: Str) -> Bool {
+  cell is "-" | "0"
+    or cell.equals_no_case_ascii("N/A")
+    or (not cell.is_empty() and cell.chars.all(c => c is ' ' | '\u{a0}'))
+}
+
+// Empties those cells before a log is decoded, so that nothing later can tell them from blanks.
+fn Campaign.clear_placeholders(self, text: Str) -> Text {
+  var reader = csv.reader(text, ',')
+  if not reader.next() { return text }
+
+  names = reader.row.map(heading => column_name(heading))
+  station = names.find("station") else return text
+  replaces = names.find("replaces") else return text
+  audience = names.find("audience") else return text
+  var changes = List<csv.Change>()
+  while reader.next() {
+    if reader.row.size != names.size { continue }  // It's refused when it's decoded.
+
+    id = trimmed(reader.row[replaces])
+    if is_placeholder(id) and not @order_ids.has((trimmed(reader.row[station]), id)) {
+      changes.push(:set(reader.row_number, replaces, ""))
+    }
+
+    if is_placeholder(trimmed(reader.row[audience])) {
+      changes.push(:set(reader.row_number, audience, ""))
+    }
+  }
+
+  with_changes(text, changes)
+}
+
+// A cell as the decoder's `trim_cells` leaves it.
+fn trimmed(cell: Str) -> Str { cell.trim_chars(ascii_set(" \t")) }
 
 fn Campaign.add_airing(edit self, row: LogRow) {
   if not @airing_ids.add((row.station, row.airing)) {
@@ -196,8 +235,12 @@ fn number_other_columns<Row: csv.Csv>(text: Str) -> Text {
     changes.push(:set(header.row_number, column, "{column} {heading}"))
   }
 
+  with_changes(text, changes)
+}
+
+fn with_changes(text: Str, changes: [csv.Change]) -> Text {
   csv.with_changes(text, csv.Writer.for_programs(','), changes) catch csv.MissingRow(_) {
-    panic("the header was just read")
+    panic("the changed rows were just read")
   }
 }
 
