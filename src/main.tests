@@ -1087,3 +1087,43 @@ test "a placeholder counts as blank, unless it's the id of the station's order" 
     expected,
   )
 }
+
+test "an optional heading may have a space, a hyphen or nothing for its underscore" with scenarios {
+  expected = """
+    station,airing,aired,order,billed,payable,disputed,decision
+    KAAA,K1,2027-03-08 19:59,prime,2500.00,2500.00,0.00,fills prime within the grace
+    KAAA,K2,2027-03-09 01:55,night,400.00,400.00,0.00,fills night
+    KAAA,K3,2027-03-09 03:00,,400.00,0.00,400.00,too soon after airing K2
+
+    """
+  with_example(() => {
+    write_rows("film/stations.csv", [
+      "{stations_header},Grace Minutes,logged-through",
+      "KAAA,06:00,15,2,2027-03-09",
+    ])
+    write_rows("film/trailers.csv", ["trailer,last_valid_day", "final,2027-03-14"])
+    write_rows("film/orders.csv", [
+      orders_header,
+      "KAAA,prime,2027-03-08,2027-03-10,20:00,23:00,30,,2,2500.00,100000",
+      "KAAA,night,2027-03-08,2027-03-08,01:00,04:00,30,,2,400.00,20000",
+    ])
+    write_rows("log.csv", [
+      "{log_header},DaylightSaving",
+      "KAAA,K1,2027-03-08,19:59,30,final,2500.00,,,",
+      "KAAA,K2,2027-03-09,01:55,30,final,400.00,,,",
+      "KAAA,K3,2027-03-09,03:00,30,final,400.00,,,yes",
+      "KAAA,K4,2027-03-10,20:30,30,final,2500.00,,,yes",
+    ])
+    expect spots("--as-of 2027-03-10 --csv log.csv") == CommandResult { stdout: expected }
+  })
+}
+
+test "two spellings of one heading are bad input" with scenarios {
+  with_example(() => {
+    write_rows("film/stations.csv", ["{grace_header},grace minutes", "KAAA,06:00,15,0,2"])
+    expect spots("kaaa.csv") == CommandResult {
+      exit_code: 1,
+      stderr: "spots: film/stations.csv: line 1: two columns have the same name\n",
+    }
+  })
+}
