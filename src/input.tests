@@ -196,6 +196,67 @@ test "any other grace is refused" {
   expect refusal(() => with_grace(cell)).starts_with("line 2: grace_minutes: ")
 }
 
+table Optional | first: Str | second: Str | is_in_log: Bool | cell: Str {
+  grace        | "grace"    | "minutes"   | false           | "2"
+  logged       | "logged"   | "through"   | false           | "2027-03-08"
+  daylight     | "daylight" | "saving"    | true            | "yes"
+}
+
+fn Optional.heading(self, joint: Str = "_") -> Text { "{@first}{joint}{@second}" }
+
+// Adds a column to a file with one row.
+fn with_column(text: Str, heading: Str, cell: Str) -> Text {
+  [header, row] = text.lines() else panic("the file has one row")
+  "{header},{heading}\n{row},{cell}"
+}
+
+// Reads the column from the file where it belongs, under each of these headings.
+fn Optional.read_as(self, headings: [Text], cell: Str) -> (Station?, Text) {
+  var text: Text = if @is_in_log { log } else { stations }
+  for heading in headings { text = with_column(text, heading, cell) }
+  outcome(() => if @is_in_log { read(log_csv: text) } else { read(stations_csv: text) })
+}
+
+test "each spelling of an optional heading gives exactly the usual one's answer" (
+  capitals: [Bool; 15],
+) {
+  (column, joint) = (each(Optional.all), each("_", " ", "-", ""))
+  var spelled = ""
+  for index, letter in column.heading(joint).char_list() {
+    spelled.add(if capitals[index] { "{letter}".upper_ascii() } else { "{letter}" })
+  }
+
+  usual = column.heading()
+  expect column.read_as([usual], column.cell) != outcome(() => read())
+  for cell in [column.cell, "", "bad"] {
+    expect column.read_as([spelled], cell) == column.read_as([usual], cell)
+  }
+
+  expect column.read_as([column.heading("-"), spelled], column.cell)
+    == (none, "line 1: two columns have the same name")
+}
+
+test "any other spelling of an optional heading is ignored" {
+  column = each(Optional.all)
+  heading = column.heading(each("  ", "--", "__", " - ", ".", "\t", "\u{a0}"))
+  expect column.read_as([heading, heading], "bad") == outcome(() => read())
+}
+
+test "an optional heading is ignored in the files where it doesn't belong" {
+  column = each(Optional.all)
+  twice = with_column(orders, column.heading(" "), "bad")
+  expect read(orders_csv: with_column(twice, column.heading(), "bad")) == read()
+
+  misplaced = Optional.all.first_where(other => other.is_in_log != column.is_in_log)
+    else panic("both files have an optional column")
+  expect misplaced.read_as([column.heading(" "), column.heading()], "bad") == outcome(() => read())
+}
+
+test "a required heading still needs its underscore" {
+  expect order_refusal("first_day", each("first day", "first-day", "firstday"))
+    == "there's no column named first_day"
+}
+
 test "a mistake in an order is refused" {
   expect order_refusal("KAAA", "KAA") == `line 2: station "KAA" isn't in stations.csv`
   expect order_refusal("final", "finale") == `line 2: trailer "finale" isn't in trailers.csv`
