@@ -23,7 +23,8 @@ None.
 12. A station's grace changes nothing for the others, and a grace of 0 changes nothing at all.
 13. A station with nothing to come owes nothing once it has aired all the spots that we ask for, as sound
     replacements with a full spot's audience each.
-14. A placeholder gives exactly the answer that a blank would.
+14. A placeholder, or a spelling of a heading that README.md allows, gives exactly the answer that a blank
+    or the usual spelling would.
 
 ## Other rules
 - The stricter of two orders is the one with less airtime to choose from, and then the one that accepts
@@ -36,7 +37,7 @@ None.
   the later of two close airings is the one disputed, whichever orders they fit. So with 15 minutes'
   spacing, of 20:00, 20:10 and 20:20 only the first can be paid.
 - Only the spacing decides whether a spot is too soon, even if the one before it hasn't ended.
-- `daylight_saving` marks are taken on trust. A blank cell, or a missing or misspelled column, means no.
+- `daylight_saving` marks are taken on trust. A blank cell, or a missing or unrecognized column, means no.
 - A trailer's last valid date is a broadcast day, so one that's valid through Thursday still earns at
   01:00 on Friday morning.
 - Where the grace reaches into another broadcast day, the day on which a spot really aired decides whether

@@ -98,6 +98,11 @@ shows each. Columns may be in any order, and others are ignored. Write dates as 
 | | `replaces`, `audience` | For a replacement spot, the order that it's for and its viewers. Otherwise blank |
 | | `daylight_saving` | An optional column. If the clocks change during the campaign, put `yes` on every airing in daylight saving time, so that spacing is measured rightly |
 
+Headings may be in any letter case. `grace_minutes`, `logged_through` and `daylight_saving` may also have one
+space, one hyphen or nothing in place of the underscore, as in `Grace Minutes`. Two headings for a column that
+we read are bad input. **Other misspelled headings aren't recognized,** so a column headed `grace mins` is
+ignored without a word.
+
 In a log's `replaces` and `audience`, these placeholders count as blank: `-`, `0`, `N/A` in any letter case,
 and a cell with only spaces and no-break spaces. The exception is a `replaces` that's exactly the id of one of
 that station's orders. **Other placeholders aren't recognized.** With `none` under `replaces`, a spot is
@@ -132,7 +137,7 @@ Three more limits to know of:
 - **The bill doesn't break ties between equally strict orders.** If orders at 2,500.00 and 400.00 share a
   window, and only the first has a replacement, even for one viewer, an airing that's billed 2,500.00
   fills the second, and the report asks for a credit of 2,100.00.
-- **`daylight_saving` marks are taken on trust.** A blank cell, or a missing or misspelled column, means
+- **`daylight_saving` marks are taken on trust.** A blank cell, or a missing or unrecognized column, means
   no. So if 20:00 says `yes` and 20:05 is blank, they count as 65 minutes apart, and both are paid.
 - **A spacing of 0 allows spots that overlap.** 30-second spots at 21:00:00 and 21:00:05 are both paid.
 
@@ -204,7 +209,8 @@ program stops with no report. It's proved that if it passes:
   and more, grace aside. That no later ordinary airings leave an order owed less than it has missed. That
   with a grace, no more spots can air than there's room for. That a station with nothing to come owes
   nothing once it has aired all that we ask for, as sound replacements with a full spot's audience each.
-- On generated logs: that a placeholder is read just as a blank is.
+- On generated files: that a placeholder is read just as a blank is, and each allowed spelling of a heading
+  just as the usual one is.
 - By examples: reading and sorting the files, and all that's printed, including the totals and the words
   "within the grace". Which of an order's replacements is used first, and which gets what another wasn't
   billed for. For `--as-of`, how far a station is behind, how many replacements to ask for and with which

@@ -222,7 +222,15 @@ fn malformed(e: csv.ParseError) -> InputError { mistake("line {e.line}: {e.kind.
 
 const optional_columns: [Str] = ["daylight_saving", "grace_minutes", "logged_through"]
 
-fn column_name(heading: Str) -> Text { heading.trim().lower_ascii() }
+// An optional column that we didn't recognize would go unnoticed, so those have more spellings.
+fn column_name(heading: Str) -> Text {
+  name = heading.trim().lower_ascii()
+  for column in optional_columns {
+    if [" ", "-", ""].any(joint => name == column.replace("_", joint)) { return column }
+  }
+
+  name
+}
 
 // The reader refuses any repeated heading, so this numbers those that we don't read.
 fn number_other_columns<Row: csv.Csv>(text: Str) -> Text {
