@@ -18,6 +18,11 @@ spec fn has_allowed_trailer(
     or every trailer in order.trailers { not is_valid_at(trailer, airing.at, day_starts, release) }
 }
 
+// It aired before the start of the broadcast day that's 28 days before the order's first.
+pub spec fn is_too_early(airing: Airing, order: Order, day_starts: DayStart) -> Bool {
+  airing.at < (order.window.first_day - 28) * whole_day + day_starts
+}
+
 pub spec fn can_replace(
   airing: Airing,
   order: Order,
@@ -25,6 +30,7 @@ pub spec fn can_replace(
   release: Release,
 ) -> Bool {
   airing.at < release.opening
+    and not is_too_early(airing, order, day_starts)
     and airing.seconds == order.seconds
     and has_allowed_trailer(airing, order, day_starts, release)
     and airing.audience > 0
@@ -83,14 +89,19 @@ pub fn request(order: Order, as_of: DayNumber, day_starts: DayStart, release: Re
       not is_valid_at(trailer, next_day, day_starts, release)
     })
 
-  // There's time to air it, and if it airs as asked, only its audience or its spacing can spoil it.
+  // There's time to air it, and if it airs as asked, only its audience, its spacing or being too
+  // early can spoil it.
   claim if result is some(asked) {
     next_day < asked.before and every airing: Airing {
       if next_day <= airing.at < asked.before
           and airing.trailer == asked.trailer
           and airing.seconds == order.seconds {
         is_in_date(airing, day_starts, release)
-          and (airing.audience == 0 or can_replace(airing, order, day_starts, release))
+          and has_allowed_trailer(airing, order, day_starts, release)
+          and airing.at < release.opening
+          and (airing.audience == 0
+            or is_too_early(airing, order, day_starts)
+            or can_replace(airing, order, day_starts, release))
       }
     }
   }

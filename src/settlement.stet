@@ -48,6 +48,17 @@ pub fn settle(station: Station, release: Release) -> Statement {
       or not earns_something(result.lines[index])
   }
 
+  // No airing of any kind counts toward an order that was still more than 28 days off.
+  claim every index, line in result.lines {
+    if line.verdict is :fills(order) | :makes_good(order, _) {
+      not replacements.is_too_early(
+        station.airings[index],
+        station.orders[order],
+        station.day_starts,
+      )
+    }
+  }
+
   // Two airings that are too close never both earn.
   claim every later in 0..station.airings.size {
     every earlier in 0..later {
