@@ -50,7 +50,9 @@ None.
 - Once it's settled how many spots each order gets, airings are paired so as to pay the most. So a free
   bonus spot doesn't push out a billed one.
 - A replacement serves only the order that it names, and only by its audience, even if it fits a window.
-  It may air before the spot that it replaces.
+  It may air before the spot that it replaces, by up to 28 broadcast days before its order's first.
+- A replacement's reason is the first that applies of: an unknown or expired trailer, spacing, an unknown
+  order, too late or too early, its length, a trailer that wasn't ordered, and no audience.
 - A replacement may use another valid trailer once all of its order's trailers have expired.
 - A replacement with a blank or zero audience earns nothing.
 - Replacements are used from the highest billed down, then by the larger audience. What one earns but

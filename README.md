@@ -118,7 +118,8 @@ disputed as a replacement for an order that we didn't place, and under `audience
    filled after those that they don't.
 3. Replacements make up for what their order still misses. One has to air before the opening, with the
    ordered length and trailer. It counts for its audience, up to one spot's, and earns that share of
-   the rate. Several small ones can add up.
+   the rate. Several small ones can add up. If its broadcast day is more than 28 days before its order's
+   first day, it "aired too early", earns nothing and covers no spot, even if `--as-of` asked for it.
 4. The rest of the bill is disputed, and the rest of the missed audience is owed.
 
 Spots that replacements cover in full wait until last, but only as far as the bill suggests that they
@@ -173,7 +174,8 @@ Of money and audience:
 
 Of replacements:
 - One counts only if it names the order, and aired before the opening at the ordered length. Its trailer
-  is one of the order's, unless all of those had expired.
+  is one of the order's, unless all of those had expired. Its broadcast day is at most 28 days before the
+  order's first.
 - Those that meet that rule, with a valid trailer and enough spacing, make up as much of the missed audience
   as they have viewers, at up to one spot's each. One is called unneeded only if its order is owed nothing.
 - Each is paid at most the rate. It gets at least the share of the rate for the viewers that it makes up,
@@ -188,7 +190,8 @@ Of `--as-of`:
 - Each order's missed and to come add up to what it's owed, and neither is negative. How much of it is
   missed is only tested.
 - A replacement that airs as asked, after the `--as-of` day, isn't turned down for its length, its trailer
-  or being late. It still needs an audience and enough spacing. Its deadline is always after that day's end.
+  or being late. It still needs an audience and enough spacing, and mustn't be too early. Its deadline is
+  always after that day's end.
 - It's "too late" just when the next day has no valid trailer, or doesn't start before the opening.
 
 **Checked on every run.** The search for a pairing isn't proved. Its answer has to pass a check, or the

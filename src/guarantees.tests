@@ -25,6 +25,8 @@ type GraceMinutes = Int where 0 <= it <= 5
 // Minutes before a slot's hour begins if it's negative, and otherwise after that hour ends.
 type Drift = Int where -3 <= it <= 2
 
+type DaysEarly = Int where 28 <= it <= 29
+
 data DrawnOrder {
   days: (Day, Day),
   slots: (Slot, Slot),
@@ -42,6 +44,7 @@ data DrawnAiring {
   trailer: Trailer,
   billed: Few,
   replaces: OrderIndex?,
+  days_early: DaysEarly?,  // A replacement may have aired this long before its day.
   audience: Few,
 }
 
@@ -65,7 +68,14 @@ fn DrawnAiring.minute_of_day(self) -> Int {
   @slot.hour * 60 + if drift < 0 { drift } else { 60 + drift }
 }
 
-fn DrawnAiring.minute(self) -> Int { @day.date * 24 * 60 + @minute_of_day() }
+// The broadcast day in March, counting back below 1 for February.
+fn DrawnAiring.date(self) -> Int {
+  if @replaces is none { @day.date } else { @day.date - (@days_early else 0) }
+}
+
+fn DrawnAiring.is_after_teaser(self) -> Bool { @date() > Day.tuesday.date }
+
+fn DrawnAiring.minute(self) -> Int { @date() * 24 * 60 + @minute_of_day() }
 
 fn DrawnAiring.time(self) -> Text {
   "{@minute_of_day() / 60}:{(@minute_of_day() % 60).zero_pad(2)}"
@@ -92,6 +102,7 @@ fn drawn_station(orders: [DrawnOrder], airings: [DrawnAiring], grace: GraceMinut
 
   logged = airings.map(drawn => Airing {
     ..samples.airing(drawn.day.date, drawn.time()),
+    at: samples.at(1, drawn.time()) + (drawn.date() - 1) * 86_400,
     trailer: drawn.trailer.name,
     billed: drawn.billed * 100,
     replaces: drawn.replaces.map(index => "{index}"),
@@ -107,7 +118,7 @@ fn settle_drawn(orders: [DrawnOrder], airings: [DrawnAiring], grace: GraceMinute
 
 fn may_earn(airings: [DrawnAiring], index: Size) -> Bool {
   airing = airings[index]
-  not (airing.trailer is :teaser and airing.day is :friday)
+  not (airing.trailer is :teaser and airing.is_after_teaser())
     and airings[..index].all(earlier => airing.minute() - earlier.minute() >= 15)
 }
 
@@ -125,10 +136,11 @@ fn may_fill(order: DrawnOrder, airings: [DrawnAiring], index: Size, grace: Grace
 fn offered(orders: [DrawnOrder], which: Size, airings: [DrawnAiring]) -> Int {
   var total = 0
   for index, airing in airings {
-    is_in_time = airing.day is :tuesday or airing.slot is :afternoon
+    is_in_time = (airing.date() < Day.friday.date or airing.slot is :afternoon)
+      and airing.date() + 28 >= orders[which].first_day()
     only = orders[which].only
     is_accepted =
-      only is none or only == airing.trailer or (only == :teaser and airing.day is :friday)
+      only is none or only == airing.trailer or (only == :teaser and airing.is_after_teaser())
     if airing.replaces == which and is_in_time and is_accepted and may_earn(airings, index) {
       total += min(airing.audience, orders[which].audience)
     }

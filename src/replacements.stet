@@ -5,7 +5,10 @@ import ./broadcast { DayStart, LocalTime, whole_day }
 import ./campaign { Airing, Audience, Cents, Order, Release }
 import ./screening { is_in_date, is_valid_at }
 
-pub type Objection = after_opening | wrong_length | wrong_trailer | no_audience
+pub type Objection = after_opening | too_early | wrong_length | wrong_trailer | no_audience
+
+// How many broadcast days before its order's first a replacement may air.
+const max_days_early = 28
 
 // It's one of the order's trailers, or the last valid day of each of those had ended.
 spec fn has_allowed_trailer(
@@ -46,6 +49,7 @@ pub spec fn is_grounded(
 ) -> Bool {
   match objection {
     :after_opening => airing.at >= release.opening
+    :too_early => is_too_early(airing, order, day_starts)
     :wrong_length => airing.seconds != order.seconds
     :wrong_trailer => not has_allowed_trailer(airing, order, day_starts, release)
     :no_audience => airing.audience == 0
@@ -62,11 +66,12 @@ pub fn find_objection(
   claim (result is none) == can_replace(airing, order, day_starts, release)
   claim if result is some(objection) { is_grounded(objection, airing, order, day_starts, release) }
 
+  day = broadcast.day_of(airing.at, day_starts)
   if airing.at >= release.opening { return :after_opening }
+  if order.window.first_day - day > max_days_early { return :too_early }
   if airing.seconds != order.seconds { return :wrong_length }
 
   // Once all the ordered trailers have expired, only another version can make up for them.
-  day = broadcast.day_of(airing.at, day_starts)
   could_run_as_ordered = order.trailers.any(trailer => {
     release.last_valid_days.get(trailer) is some(last_day) and day <= last_day
   })

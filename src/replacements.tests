@@ -19,6 +19,18 @@ test "a replacement has to start before the opening" {
   expect objection(Airing { ..offer(1), at: samples.at(12, "19:00") }, prime()) == :after_opening
 }
 
+test "too early is judged from the order's first day, and before the other objections" {
+  order = Order { ..prime(), window: window(29, 31, "20:00", "23:00") }
+  earliest = Airing { ..offer(1), at: samples.at(1, "06:00") }
+  expect objection(earliest, order) is none
+
+  early = Airing { ..earliest, at: earliest.at - 1 }
+  expect objection(
+    each(early, Airing { ..early, seconds: 15, trailer: "reviews", audience: 0 }),
+    order,
+  ) == :too_early
+}
+
 test "a replacement needs the ordered length and an audience" {
   expect objection(Airing { ..offer(1), seconds: each(15, 60) }, prime()) == :wrong_length
   expect objection(offer(0), prime()) == :no_audience

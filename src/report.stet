@@ -272,6 +272,7 @@ fn overcharge(billed: Int, rate: Int) -> Text {
 
 table describe(objection: Objection) -> Str {
   :after_opening => "replacement wasn't before the opening"
+  :too_early     => "replacement aired too early"
   :wrong_length  => "replacement isn't the ordered length"
   :wrong_trailer => "replacement isn't an ordered trailer"
   :no_audience   => "replacement has no audience"

@@ -129,6 +129,16 @@ test "a replacement has to be in date, well spaced and before the opening" {
     == [:faulty(:expired), :unordered, :faulty(:too_close), :refused(:after_opening)]
 }
 
+fn last_year(offered: Airing) -> Airing { Airing { ..offered, at: offered.at - 365 * 86_400 } }
+
+test "an unknown or expired trailer is judged before a replacement is too early" {
+  var release = samples.release()
+  release.last_valid_days["old"] = samples.march(10).day_number() - 366
+  (trailer, fault) = each(("other", Fault.unknown_trailer), ("old", Fault.expired))
+  early = Airing { ..last_year(replacement(10, "prime", 10_000)), trailer }
+  expect settle(samples.station([prime()], [early]), release).lines[0].verdict == :faulty(fault)
+}
+
 fn billed_at(billed: Cents) -> Airing { Airing { ..airing(8, "20:00"), billed } }
 
 test "a stricter order with no replacement keeps an airing, however little was billed" {
@@ -141,6 +151,11 @@ test "a stricter order gives way only if replacements cover it in full" {
     == [:fills(1), :makes_good(0, 10_000)]
   expect verdicts(orders, [billed_at(each(999_99, 1000_00)), replacement(10, "prime", 9_999)])
     == [:fills(0), :not_needed(0)]
+}
+
+test "a replacement that's too early doesn't make a stricter order give way" {
+  airings = [last_year(replacement(10, "prime", 10_000)), billed_at(999_99)]
+  expect verdicts([prime(), anytime()], airings) == [:refused(:too_early), :fills(0)]
 }
 
 test "a covered order keeps an airing that's billed at its rate or more" {
