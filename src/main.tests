@@ -1168,3 +1168,45 @@ test "a replacement earns nothing more than 28 days before its order's first day
     expected,
   )
 }
+
+// Orders of a million spots each, of which the first so many are KAAA's and the rest are WBBB's.
+fn huge_orders(count: Size, at_kaaa: Int, audience: Int) -> List<Text> {
+  List.filled_by(count, index => {
+    station = if index < at_kaaa { "KAAA" } else { "WBBB" }
+    "{station},o{index},2027-03-08,2027-03-08,20:00,23:00,30,,1000000,1.00,{audience}"
+  })
+}
+
+fn with_no_airings(order_rows: [Text], options: Str) -> CommandResult {
+  write_rows("film/orders.csv", [orders_header, order_rows.join("\n")])
+  write_file("log.csv", log_header)
+  spots("{options} log.csv")
+}
+
+fn too_many_viewers(line: Int) -> CommandResult {
+  CommandResult {
+    exit_code: 1,
+    stderr: "spots: film/orders.csv: line {line}: too many viewers: "
+      + "a campaign's orders may total at most 1,000,000,000,000,000,000\n",
+  }
+}
+
+test "2,148 of the largest orders are bad input, at one station or two" with scenarios {
+  order_rows = huge_orders(2148, each(2148, 1074), 4_294_967_295)
+  with_example(() => {
+    expect with_no_airings(order_rows, "") == too_many_viewers(234)
+  })
+}
+
+test "a campaign may order a quintillion viewers, and not one more" with scenarios {
+  most = huge_orders(250, 125, 4_000_000_000)
+  one_more: Text = "WBBB,last,2027-03-08,2027-03-08,20:00,23:00,30,,1,1.00,1"
+  with_example(() => {
+    expect with_no_airings(most, "--csv")
+      == CommandResult { stdout: "station,airing,aired,order,billed,payable,disputed,decision\n" }
+    expect with_no_airings(most, "").stdout.contains("0.00  1,000,000,000,000,000,000\n")
+    for options in ["", "--csv", "--as-of 2027-03-10", "--as-of 2027-03-10 --csv"] {
+      expect with_no_airings(most + [one_more], options) == too_many_viewers(252)
+    }
+  })
+}
