@@ -10,6 +10,10 @@ pub type Cents = Int where 0 <= it < 1 << 32
 // The viewers of one spot.
 pub type Audience = Int where 0 <= it < 1 << 32
 
+// The most viewers that a campaign may order over all its stations. Every total of viewers in a
+// report is a part of those, so it fits an Int.
+pub const max_viewers = 1_000_000_000_000_000_000
+
 // Some spots of one kind on one station. The rate and the audience are for each spot.
 pub data Order {
   id: Text,

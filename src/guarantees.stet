@@ -295,6 +295,10 @@ pub spec fn none_is_needlessly_unfilled(lines: [Line], station: Station, release
   }
 }
 
+pub spec fn ordered_viewers(station: Station) -> Int {
+  station.orders.sum(order => order.spots * order.audience)
+}
+
 // The audience aired, made up and owed is what was ordered, and none of it is negative.
 pub spec fn adds_up(delivery: Delivery, order: Order) -> Bool {
   delivery.aired >= 0

@@ -3,7 +3,10 @@
 import csv
 import time { Date }
 import ./broadcast { ClockTime, DayStart, LocalTime, Window }
-import ./campaign { Airing, Audience, Order, OrderedAudience, Release, SpotCount, Station }
+import ./campaign {
+  Airing, Audience, Order, OrderedAudience, Release, SpotCount, Station, max_viewers,
+}
+import ./guarantees { ordered_viewers }
 
 pub data InputError { message: Text }
 
@@ -14,6 +17,7 @@ pub type Campaign {
   order_ids: Set<(Text, Text)> = Set(),  // These hold a station's name and an id.
   airing_ids: Set<(Text, Text)> = Set(),
 }
+  claim @stations.values().sum(station => ordered_viewers(station)) <= max_viewers
 
 pub fn Campaign.new(opening: LocalTime) -> Campaign {
   Campaign { release: Release { opening, last_valid_days: Map() } }
@@ -21,6 +25,8 @@ pub fn Campaign.new(opening: LocalTime) -> Campaign {
 
 // Everything is sorted, so that the order of rows and files can't change a result.
 pub fn Campaign.sorted_stations(self) -> List<Station> {
+  claim result.sum(station => ordered_viewers(station)) <= max_viewers
+
   var stations = @stations.values().sorted_by(station => station.name)
   for edit station in stations {
     station.orders.sort_by(order => order.id)

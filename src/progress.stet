@@ -34,6 +34,10 @@ pub fn assess(
     }
   }
 
+  // A station is never behind by more than it owes.
+  spec owed = statement.deliveries.sum(delivery => delivery.owed)
+  claim if owed >= 0 { 0 <= result.behind <= owed }
+
   logged = station.last_logged_day(as_of)
   rooms = station.orders.map(order => room(order, station, logged, release))
   most_spots = settlement.spots_with_room(station, release, rooms)

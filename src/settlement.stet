@@ -97,6 +97,9 @@ pub fn settle(station: Station, release: Release) -> Statement {
       and delivery.made_up == audience_made_up(result.lines, index)
   }
 
+  // So a station owes no more than was ordered from it.
+  claim result.deliveries.sum(delivery => delivery.owed) <= guarantees.ordered_viewers(station)
+
   // Sound replacements make up all that they can, so one is unneeded only if nothing is owed.
   claim every index, order in station.orders {
     missed = (order.spots - count_filled(result.lines, index)) * order.audience
