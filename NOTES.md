@@ -25,6 +25,7 @@ None.
     replacements with a full spot's audience each.
 14. A placeholder, or a spelling of a heading that README.md allows, gives exactly the answer that a blank
     or the usual spelling would.
+15. No total in a report overflows, for any campaign that we accept.
 
 ## Other rules
 - The stricter of two orders is the one with less airtime to choose from, and then the one that accepts
@@ -87,4 +88,5 @@ None.
 - A time after the year 9999, such as 24:00 on 9999-12-31, stops the run.
 - The order of rows and of log files makes no difference.
 - A spot costs at most 42,949,672.95 and has at most 4,294,967,295 viewers, and an order has at most a
-  million spots. Nothing is negative. These limits keep the arithmetic exact.
+  million spots. Nothing is negative. With the limit on a campaign's viewers, these keep the arithmetic exact.
+  Airings have no limit, but it would take over two billion at the highest price to overflow the bill.

@@ -98,6 +98,9 @@ shows each. Columns may be in any order, and others are ignored. Write dates as 
 | | `replaces`, `audience` | For a replacement spot, the order that it's for and its viewers. Otherwise blank |
 | | `daylight_saving` | An optional column. If the clocks change during the campaign, put `yes` on every airing in daylight saving time, so that spacing is measured rightly |
 
+A campaign's orders may total at most 1,000,000,000,000,000,000 viewers, counting spots times audience over all
+stations. More is bad input under any options, and the message says "too many viewers".
+
 Headings may be in any letter case. `grace_minutes`, `logged_through` and `daylight_saving` may also have one
 space, one hyphen or nothing in place of the underscore, as in `Grace Minutes`. Two headings for a column that
 we read are bad input. **Other misspelled headings aren't recognized,** so a column headed `grace mins` is
@@ -156,7 +159,7 @@ may reach into the broadcast day before or after, but doesn't extend a trailer's
 
 ## What's proved
 The proofs cover one station at a time, from its orders and airings as they were read to the figures that
-the report is given. They hold for every run that ends in a report. They don't say that every run does.
+the report is given. Only the limit on viewers spans the stations. They hold for every run that ends in a report. They don't say that every run does.
 
 Of money and audience:
 - Payable and disputed cents add up to the bill, for each airing and each station, and neither is negative.
@@ -171,6 +174,8 @@ Of money and audience:
   for replacements, that reason is true.
 - Each order's audience aired, made up and owed adds up to what was ordered, and none is negative. A spot
   that fills an order counts as aired in full, even after the opening.
+- A campaign that's accepted orders at most 1,000,000,000,000,000,000 viewers over all its stations, and no
+  station owes more than was ordered from it. Adding those figures up in the report is only tested.
 
 Of replacements:
 - One counts only if it names the order, and aired before the opening at the ordered length. Its trailer
@@ -188,7 +193,7 @@ Of `--as-of`:
 - With no grace, an order's room is its daily hours over the spacing, rounded up, for each day left that
   has a valid trailer.
 - Each order's missed and to come add up to what it's owed, and neither is negative. How much of it is
-  missed is only tested.
+  missed is only tested. A station is never behind by more than it owes.
 - A replacement that airs as asked, after the `--as-of` day, isn't turned down for its length, its trailer
   or being late. It still needs an audience and enough spacing, and mustn't be too early. Its deadline is
   always after that day's end.

@@ -16,8 +16,10 @@ pub type Campaign {
   stations: Map<Text, Station> = Map(),
   order_ids: Set<(Text, Text)> = Set(),  // These hold a station's name and an id.
   airing_ids: Set<(Text, Text)> = Set(),
+  viewers: Int = 0,
 }
-  claim @stations.values().sum(station => ordered_viewers(station)) <= max_viewers
+  claim @viewers == @stations.values().sum(station => ordered_viewers(station))
+  claim 0 <= @viewers <= max_viewers
 
 pub fn Campaign.new(opening: LocalTime) -> Campaign {
   Campaign { release: Release { opening, last_valid_days: Map() } }
@@ -117,6 +119,14 @@ fn Campaign.add_order(edit self, row: OrderRow) {
     fail mistake("order {row.order} doesn't begin before the opening")
   }
 
+  viewers = @viewers + row.spots * row.audience
+  if viewers > max_viewers {
+    fail mistake(
+      "too many viewers: a campaign's orders may total at most {max_viewers.with_commas()}"
+    )
+  }
+
+  @viewers = viewers
   station.orders.push(Order {
     id: row.order,
     window,

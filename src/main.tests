@@ -1205,6 +1205,8 @@ test "a campaign may order a quintillion viewers, and not one more" with scenari
     expect with_no_airings(most, "--csv")
       == CommandResult { stdout: "station,airing,aired,order,billed,payable,disputed,decision\n" }
     expect with_no_airings(most, "").stdout.contains("0.00  1,000,000,000,000,000,000\n")
+    expect with_no_airings(most, "--as-of 2027-03-07").stdout
+      .contains("1,000,000,000,000,000,000  9,000,000,000,000  999,991,000,000,000,000       0\n")
     for options in ["", "--csv", "--as-of 2027-03-10", "--as-of 2027-03-10 --csv"] {
       expect with_no_airings(most + [one_more], options) == too_many_viewers(252)
     }
