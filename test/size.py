@@ -25,7 +25,7 @@ def run(*options):
     return printed
 
 
-def check(station_count, order_count, spots, grace=0):
+def check(station_count, order_count, spots, grace=0, blank=""):
     """Airs every spot once at its own rate, so a right pairing leaves nothing to dispute."""
     draw = random.Random(1)
     orders, log = [], []
@@ -46,7 +46,8 @@ def check(station_count, order_count, spots, grace=0):
                 if minute not in taken:
                     taken.add(minute)
                     at = START + datetime.timedelta(minutes=minute)
-                    log.append([station, minute, at.date(), at.time(), 30, "final", rate, "", ""])
+                    aired = [at.date(), at.time(), 30, "final"]
+                    log.append([station, minute, *aired, rate, blank, blank])
 
     stations = [[station, "06:00", 1, grace] for station in range(station_count)]
     write("stations.csv", "station day_starts spacing_minutes grace_minutes", stations)
@@ -58,7 +59,7 @@ def check(station_count, order_count, spots, grace=0):
     )
     write("log.csv", "station airing date time seconds trailer billed replaces audience", log)
 
-    print(f"{len(log)} airings, {station_count} station(s), {grace} minutes' grace")
+    print(f"{len(log)} airings, {station_count} station(s), {grace} minutes' grace, blank {blank!r}")
     sheet = run("--csv")
     rows = list(csv.DictReader(sheet.splitlines()))
     assert len(rows) == len(log)
@@ -72,3 +73,4 @@ check(station_count=500, order_count=40, spots=5)
 check(station_count=1, order_count=300, spots=10)
 check(station_count=500, order_count=40, spots=5, grace=5)
 check(station_count=1, order_count=300, spots=10, grace=5)
+check(station_count=500, order_count=40, spots=5, blank="N/A")
