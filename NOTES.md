@@ -17,7 +17,7 @@ None.
 8. Missed and to come add up to the audience owed, and neither is negative.
 9. With `--as-of`, a valid row for an airing after its station's logged-through day changes nothing.
 10. A replacement that airs as asked, after the `--as-of` day, is never turned down for its length or its
-    trailer, or for being late.
+    trailer, or for being late. It can be too early.
 11. An airing outside an order's hours fills it only within the station's grace, and only if it's billed at
     that order's rate.
 12. A station's grace changes nothing for the others, and a grace of 0 changes nothing at all.
@@ -79,7 +79,7 @@ None.
 - We ask for as many replacements as cover the missed audience, with the trailer that stays valid longest
   of those that one could use on the day after DATE, and then the first by name. They have to air before
   the opening and before that trailer expires. It's too late if there's no such trailer, or if that day
-  doesn't start before the opening.
+  doesn't start before the opening. The list gives no earliest day, even if the next would be too early.
 - An unknown trailer or `replaces` in a log is disputed. An unknown station, an unknown trailer in an
   order, or a repeated id stops the run.
 - Spaces and tabs around a cell are dropped before it's compared with a placeholder or an order's id. The

@@ -159,7 +159,8 @@ may reach into the broadcast day before or after, but doesn't extend a trailer's
 
 ## What's proved
 The proofs cover one station at a time, from its orders and airings as they were read to the figures that
-the report is given. Only the limit on viewers spans the stations. They hold for every run that ends in a report. They don't say that every run does.
+the report is given. Only the limit on viewers spans the stations. They hold for every run that ends in a
+report. They don't say that every run does.
 
 Of money and audience:
 - Payable and disputed cents add up to the bill, for each airing and each station, and neither is negative.
