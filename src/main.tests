@@ -1,22 +1,62 @@
-// These run the real main on a simulated machine that has the example campaign.
+// The one way to run the real main in a test. The tests are in end_to_end/, grouped by rule.
 
 import server/scenarios { CommandResult, run_command, write_file }
 
-const stations: [u8] = embed "../example/stations.csv"
-const trailers: [u8] = embed "../example/trailers.csv"
-const orders: [u8] = embed "../example/orders.csv"
+const example_stations: [u8] = embed "../example/stations.csv"
+const example_trailers: [u8] = embed "../example/trailers.csv"
+const example_orders: [u8] = embed "../example/orders.csv"
 const kaaa: [u8] = embed "../example/logs/kaaa.csv"
 const wbbb: [u8] = embed "../example/logs/wbbb.csv"
 const example_report: [u8] = embed "../example/report.txt"
 const example_progress: [u8] = embed "../example/progress.txt"
 
-const log_header = "station,airing,date,time,seconds,trailer,billed,replaces,audience"
+pub const stations_header = "station,day_starts,spacing_minutes"
+pub const trailers_header = "trailer,last_valid_day"
+
+pub const orders_header =
+  "station,order,first_day,last_day,from,to,seconds,trailers,spots,rate,audience"
+
+pub const log_header = "station,airing,date,time,seconds,trailer,billed,replaces,audience"
+pub const sheet_header = "station,airing,aired,order,billed,payable,disputed,decision"
+
+// The lines of each file, starting with its header. The campaign is in the folder film, and is the
+// example's unless a test gives its own. The example's logs are always there, as kaaa.csv and
+// wbbb.csv.
+pub data Files {
+  stations: List<Text> = lines_of(example_stations),
+  trailers: List<Text> = lines_of(example_trailers),
+  orders: List<Text> = lines_of(example_orders),
+  log: List<Text> = [log_header],        // log.csv
+  other_log: List<Text> = [log_header],  // other.csv
+}
+
+fn lines_of(file: [u8]) -> List<Text> { file.utf8_lossy().lines().map(line => "{line}") }
+
+// Runs the campaign for an opening on Friday the 12th, with these options and logs.
+pub fn Files.run(self, arguments: Str) -> CommandResult {
+  @run_exactly("--opening 2027-03-12 film {arguments}")
+}
+
+// Each run has a new simulated machine.
+pub fn Files.run_exactly(self, command_line: Str) -> CommandResult {
+  var result: CommandResult? = none
+  scenarios.run(main, autostart: false, files: [("kaaa.csv", kaaa), ("wbbb.csv", wbbb)], () => {
+    write_file("film/stations.csv", @stations.join("\n"))
+    write_file("film/trailers.csv", @trailers.join("\n"))
+    write_file("film/orders.csv", @orders.join("\n"))
+    write_file("log.csv", @log.join("\n"))
+    write_file("other.csv", @other_log.join("\n"))
+    result = run_command(command_line)
+  })
+
+  result else panic("the command wasn't run")
+}
 
 fn with_example(scene: fn()) {
   files: [(Str, [u8])] = [
-    ("film/stations.csv", stations),
-    ("film/trailers.csv", trailers),
-    ("film/orders.csv", orders),
+    ("film/stations.csv", example_stations),
+    ("film/trailers.csv", example_trailers),
+    ("film/orders.csv", example_orders),
     ("kaaa.csv", kaaa),
     ("wbbb.csv", wbbb),
   ]
@@ -53,9 +93,9 @@ test "ids break ties and sort the stations, whatever the order of the rows" with
     "WBBB,W1,2027-03-08,18:30,30,final,1,,",
   ]
   files: [(Str, Text)] = [
-    ("film/stations.csv", stations.utf8_lossy()),
-    ("film/trailers.csv", trailers.utf8_lossy()),
-    ("film/orders.csv", orders.utf8_lossy() + twin),
+    ("film/stations.csv", example_stations.utf8_lossy()),
+    ("film/trailers.csv", example_trailers.utf8_lossy()),
+    ("film/orders.csv", example_orders.utf8_lossy() + twin),
     ("log.csv", log.join("\n")),
   ]
   is_reversed = each(false, true)
@@ -351,11 +391,6 @@ test "small replacements that add up don't displace a prime spot that aired" wit
   ]
   expect_sheet(1, 2, log, sheet)
 }
-
-const stations_header = "station,day_starts,spacing_minutes"
-
-const orders_header =
-  "station,order,first_day,last_day,from,to,seconds,trailers,spots,rate,audience"
 
 fn write_rows(name: Str, rows: [Str]) { write_file(name, rows.join("\n")) }
 
