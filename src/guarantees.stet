@@ -2,7 +2,7 @@
 
 import ./broadcast { DayStart, Window, whole_day }
 import ./campaign { Airing, Order, Release, Station }
-import ./priority { held }
+import ./pairing_check { held }
 import ./replacements { can_replace, is_grounded, pays_for }
 import ./screening { has_fault, is_in_date, is_in_time_order, is_spaced }
 import ./settlement { Delivery, Line }

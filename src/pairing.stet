@@ -2,7 +2,7 @@
 
 import graph { Network }
 import ./campaign { Cents }
-import ./priority
+import ./pairing_check
 
 // Some spots to fill, and the indexes of the airings that would do.
 pub data Demand { spots: Size, rate: Cents, candidates: List<Size> }
@@ -12,11 +12,11 @@ pub data Demand { spots: Size, rate: Cents, candidates: List<Size> }
 // that pays the most, so no credit is requested just because two airings were paired crosswise.
 pub fn pair(demands: [Demand], billed: [Cents]) -> List<Size?> {
   claim result.size == billed.size
-  claim priority.is_allowed(demands, result) and priority.is_best(demands, result)
-  claim priority.is_in_turn(demands, result) and priority.has_no_way_out(demands, result)
+  claim pairing_check.is_allowed(demands, result) and pairing_check.is_best(demands, result)
+  claim pairing_check.is_in_turn(demands, result) and pairing_check.has_no_way_out(demands, result)
 
   holders = search(demands, billed)
-  if not priority.check(demands, holders) { panic("the pairing failed its check") }
+  if not pairing_check.check(demands, holders) { panic("the pairing failed its check") }
   holders
 }
 

@@ -15,8 +15,8 @@ spec fn is_checked_pairing(
 ) -> Bool {
   holders.size == lines.size
     and are_filled_by(lines, holders, turns)
-    and priority.is_allowed(demands, holders)
-    and priority.has_no_way_out(demands, holders)
+    and pairing_check.is_allowed(demands, holders)
+    and pairing_check.has_no_way_out(demands, holders)
 }
 
 // The spots that are no longer asked for, of an order's turns that come before `end`.
@@ -41,8 +41,8 @@ proof fn room_costs_no_spot(
   require demands.size == turns.size,
     every rank, turn in turns { demands[rank].spots == turn.spots }
   require follows_turns(lines, turns, demands), after.size == lines.size
-  require priority.asks_less(fewer, demands)
-  require priority.is_allowed(fewer, after), priority.has_no_way_out(fewer, after)
+  require pairing_check.asks_less(fewer, demands)
+  require pairing_check.is_allowed(fewer, after), pairing_check.has_no_way_out(fewer, after)
   claim count_filled(lines, order)
     <= held_by_order(after, turns, order, turns.size)
       + spots_excused(fewer, turns, order, turns.size)
@@ -57,7 +57,7 @@ proof fn room_costs_no_spot(
     prove every rank in 0..turns.size {
       held(after, rank) >= min(held(before, rank), fewer[rank].spots)
     } by {
-      priority.asking_less_costs_nothing(demands, before, fewer, after, rank)
+      pairing_check.asking_less_costs_nothing(demands, before, fewer, after, rank)
     }
 
     no_turn_loses(before, after, fewer, turns, order, turns.size)

@@ -10,7 +10,7 @@ import ./guarantees {
   paid_for_replacements, serves_better, withholds_nothing,
 }
 import ./pairing { Demand }
-import ./priority { held }
+import ./pairing_check { held }
 import ./replacements { Objection }
 import ./screening { Fault, real_time }
 

@@ -125,7 +125,7 @@ proof fn unfilled_turn_cannot_gain(
   require lines.size == holders.size == station.airings.size, are_filled_by(lines, holders, turns)
   require are_ranked(turns, station.orders, release),
     are_demands_of(demands, turns, station, release)
-  require priority.is_blocked(demands, holders, wanted_by), is_pairing(other, station, release)
+  require pairing_check.is_blocked(demands, holders, wanted_by), is_pairing(other, station, release)
   require 0 <= rank < turns.size, not turns[rank].waits, held(holders, rank) != turns[rank].spots
   claim not serves_better(other, turns[rank].order, lines, station.orders, release)
 
@@ -146,7 +146,7 @@ proof fn unfilled_turn_cannot_gain(
     }
   }
 
-  priority.rivals_cannot_gain(other, filled, is_rival, turns[rank].order)
+  pairing_check.rivals_cannot_gain(other, filled, is_rival, turns[rank].order)
 }
 
 spec fn has_rival_turn(order: Int, turns: [Turn], wanted_by: [Size], rank: Int) -> Bool {
@@ -167,7 +167,7 @@ proof fn best_turns_are_best_orders(
   require lines.size == holders.size == station.airings.size, are_filled_by(lines, holders, turns)
   require are_ranked(turns, station.orders, release),
     are_demands_of(demands, turns, station, release)
-  require priority.has_no_way_out(demands, holders)
+  require pairing_check.has_no_way_out(demands, holders)
   require every order in 0..station.orders.size {
     count_filled(lines, order) >= firm_spots(order, station, release)
       or has_unfilled_turn(holders, turns, order)
@@ -178,7 +178,7 @@ proof fn best_turns_are_best_orders(
   prove every wanted_by: List<Size> {
     every other: List<Size?> {
       every rank, turn in turns {
-        if priority.is_blocked(demands, holders, wanted_by)
+        if pairing_check.is_blocked(demands, holders, wanted_by)
             and is_pairing(other, station, release)
             and not turn.waits
             and held(holders, rank) != turn.spots {
