@@ -2,13 +2,6 @@
 
 part of settlement
 
-// No replacement has been used yet for this order or a later one.
-spec fn is_unsettled_from(order: Int, lines: [Line]) -> Bool {
-  every line in lines {
-    if line.verdict is :makes_good(missed, _) { missed < order }
-  }
-}
-
 spec fn is_delivered(delivery: Delivery, index: Int, order: Order, lines: [Line]) -> Bool {
   adds_up(delivery, order)
     and delivery.aired == count_filled(lines, index)
@@ -21,32 +14,6 @@ spec fn is_delivered(delivery: Delivery, index: Int, order: Order, lines: [Line]
 // All the audience on offer was used, or else all that was needed.
 spec fn uses_up(delivery: Delivery, offered: Int) -> Bool {
   delivery.made_up == min(delivery.made_up + delivery.owed, offered)
-}
-
-spec fn is_offer(index: Int, order: Int, lines: [Line]) -> Bool {
-  lines.get(index) is some(line) and line.verdict is :not_needed(named) and named == order
-}
-
-spec fn unused_audience(order_index: Int, station: Station, lines: [Line]) -> Int {
-  order = station.orders.get(order_index) else return 0
-  range_list(0, station.airings.size).sum(index => {
-    if is_offer(index, order_index, lines) {
-      min(station.airings[index].audience, order.audience)
-    } else {
-      0
-    }
-  })
-}
-
-// No sound replacement can be refused, so until its order is made good, each is still on offer.
-proof fn offers_are_sound(lines: [Line], order: Int, station: Station, release: Release) {
-  require are_justified(lines, station, release), screening.is_in_time_order(station.airings)
-  require is_unsettled_from(order, lines)
-  claim unused_audience(order, station, lines) == offered_audience(order, station, release)
-
-  prove every index in 0..lines.size {
-    is_offer(index, order, lines) == could_make_good(index, order, station, release)
-  }
 }
 
 // The only change is that some of the order's unused replacements now count for it.

@@ -5,7 +5,7 @@ import ./campaign { Airing, Order, Release, Station }
 import ./pairing_check { held }
 import ./replacements { can_replace, is_grounded, pays_for }
 import ./screening { has_fault, is_in_date, is_in_time_order, is_spaced }
-import ./settlement { Delivery, Line }
+import ./statement { Delivery, Line }
 
 // The time is between the window's opening and its close on one of its days.
 spec fn is_within(at: Int, window: Window, day_starts: DayStart) -> Bool {

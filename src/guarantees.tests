@@ -2,7 +2,8 @@
 // pairing. The model works on the drawn numbers, and shares no code with the program.
 
 import ./samples
-import ./settlement { Statement }
+import ./settlement
+import ./statement { Statement }
 
 // The teaser expires after the first of these broadcast days, and the film opens during the last.
 table Day | date: Int {
@@ -312,7 +313,7 @@ test "each order's spots, audience and payments agree with the model" (
       }
     }
 
-    expected = settlement.Delivery { aired, made_up, owed: owed(orders, which, airings, aired) }
+    expected = Delivery { aired, made_up, owed: owed(orders, which, airings, aired) }
     expect statement.deliveries[which] == expected
     expect aired * order.audience + made_up + expected.owed == order.spots * order.audience
     expect paid_for_replacements * order.audience <= order.rate * 100 * made_up

@@ -4,7 +4,8 @@ import time { DayNumber }
 import ./broadcast { whole_day }
 import ./campaign { Order, Release, Station }
 import ./screening
-import ./settlement { Statement, usable_days }
+import ./settlement { usable_days }
+import ./statement { Statement }
 
 // What an order is owed, split by whether it could still air as ordered.
 pub data Outlook { missed: Int, to_come: Int }

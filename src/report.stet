@@ -7,7 +7,7 @@ import ./broadcast { ClockTime, LocalTime, whole_day }
 import ./campaign { Release, Station }
 import ./progress { Progress }
 import ./replacements { Objection }
-import ./settlement { Line, Statement }
+import ./statement { Line, Statement }
 
 pub data Account { station: Station, statement: Statement }
 

@@ -1,10 +1,13 @@
-// Finds the airings that can earn nothing, whatever was ordered.
-//
-// This doesn't look at the orders, on purpose. If only paid airings counted for spacing, a flexible
-// order could take one and so spoil the airing beside it, which a stricter order needed.
+// Sorts out a station's airings before any is paired: those that can earn nothing, the candidates
+// for each order, and the replacements that are on offer for it.
+
+part lemmas/screening
 
 import ./broadcast { DayStart, day_of, whole_day }
-import ./campaign { Airing, Release, Station }
+import ./campaign { Airing, Order, Release, Station }
+import ./guarantees { are_justified, could_fill, could_make_good, is_as_ordered, offered_audience }
+import ./replacements
+import ./statement { Line, Verdict, split_bill }
 
 pub type Fault = unknown_trailer | expired | too_close
 
@@ -53,7 +56,10 @@ pub spec fn has_fault(fault: Fault, station: Station, index: Int, release: Relea
   }
 }
 
-// The station's airings have to be in time order.
+// Why an airing can earn nothing, whatever was ordered. The airings have to be in time order.
+//
+// This doesn't look at the orders, on purpose. If only paid airings counted for spacing, a flexible
+// order could take one and so spoil the airing beside it, which a stricter order needed.
 pub fn find_fault(station: Station, index: Size, release: Release) -> Fault? {
   require index < station.airings.size
   claim if result is some(fault) { has_fault(fault, station, index, release) }
@@ -75,4 +81,62 @@ pub fn find_fault(station: Station, index: Size, release: Release) -> Fault? {
   // A gap of nothing is one spot that was logged twice, even where there's no minimum.
   gap = airing.standard_time() - station.airings[index - 1].standard_time()
   if gap < station.spacing or gap == 0 { :too_close } else { none }
+}
+
+// Each airing's line before any order has been filled or made good. None of them earns yet.
+pub fn screen_all(station: Station, release: Release) -> List<Line> {
+  List.filled_by(station.airings.size, index => {
+    split_bill(station.airings[index], screen(station, index, release))
+  })
+}
+
+// The verdict that an airing gets unless an order turns out to need it.
+fn screen(station: Station, index: Size, release: Release) -> Verdict {
+  airing = station.airings[index]
+  if find_fault(station, index, release) is some(fault) { return :faulty(fault) }
+
+  if airing.replaces is some(id) {
+    order = station.orders.find_where(each => each.id == id) else return :replaces_nothing
+    objection =
+      replacements.find_objection(airing, station.orders[order], station.day_starts, release)
+    return if objection is some(reason) { :refused(reason) } else { :not_needed(order) }
+  }
+
+  if station.orders.any(order => order.fits(airing, station)) { :surplus } else { :unordered }
+}
+
+// The indexes of the ordinary airings that fit an order and haven't been used.
+pub fn candidates_for(order: Order, station: Station, lines: [Line]) -> List<Size> {
+  claim result == range_list(0, station.airings.size)
+    .filter(index => is_candidate(index, order, station, lines))
+
+  claim every index in result {
+    index < lines.size
+      and index < station.airings.size
+      and lines[index].verdict is :surplus
+      and is_as_ordered(station.airings[index], order, station)
+  }
+
+  var candidates = List<Size>()
+  for index, airing in station.airings {
+    if lines[index].verdict is :surplus and order.fits(airing, station) { candidates.push(index) }
+  }
+
+  candidates
+}
+
+// The indexes of the sound replacements for an order that haven't been used.
+pub fn offers_for(order_index: Size, lines: [Line]) -> List<Size> {
+  claim result == range_list(0, lines.size).filter(index => is_offer(index, order_index, lines))
+  claim result.all_distinct(index => index)
+  claim every index in result {
+    index < lines.size and lines[index].verdict == :not_needed(order_index)
+  }
+
+  var offers = List<Size>()
+  for index, line in lines {
+    if line.verdict == :not_needed(order_index) { offers.push(index) }
+  }
+
+  offers
 }

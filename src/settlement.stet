@@ -11,31 +11,12 @@ import ./guarantees {
 }
 import ./pairing { Demand }
 import ./pairing_check { held }
-import ./replacements { Objection }
-import ./screening { Fault, real_time }
-
-// An order is named by its index among the station's orders.
-pub type Verdict =
-  | fills(order: Size)
-  | makes_good(order: Size, audience: Audience)
-  | faulty(Fault)
-  | unordered         // It fits no order.
-  | surplus           // The orders that it fits are filled.
-  | replaces_nothing  // The order that it names isn't one of the station's.
-  | refused(Objection)
-  | not_needed(order: Size)  // It's a sound replacement, but there's nothing left to make up for.
-
-pub data Line { verdict: Verdict, payable: Cents, disputed: Cents }
-
-// How many of an order's spots aired as ordered. The others' audience is either made up or owed.
-pub data Delivery { aired: Int, made_up: Int, owed: Int }
-
-// There's a line for each of the station's airings, and a delivery for each of its orders.
-pub data Statement { lines: List<Line>, deliveries: List<Delivery> }
-
-pub fn Statement.payable(self) -> Int { @lines.sum(line => line.payable) }
-pub fn Statement.disputed(self) -> Int { @lines.sum(line => line.disputed) }
-pub fn Statement.audience_owed(self) -> Int { @deliveries.sum(delivery => delivery.owed) }
+import ./replacements
+import ./screening {
+  candidates_for, is_candidate, is_offer, is_screened, is_unsettled_from, offers_are_sound,
+  offers_for, real_time, screen_all, unused_audience,
+}
+import ./statement { Delivery, Line, Statement, split_bill }
 
 pub fn settle(station: Station, release: Release) -> Statement {
   require screening.is_chronological(station.airings)
@@ -220,32 +201,6 @@ pub fn spots_with_room(station: Station, release: Release, rooms: [Size]) -> Lis
   filled
 }
 
-fn screen_all(station: Station, release: Release) -> List<Line> {
-  List.filled_by(station.airings.size, index => {
-    split_bill(station.airings[index], screen(station, index, release))
-  })
-}
-
-fn split_bill(airing: Airing, verdict: Verdict, earned: Cents = 0) -> Line {
-  payable = min(airing.billed, earned)
-  Line { verdict, payable, disputed: airing.billed - payable }
-}
-
-// The verdict that an airing gets unless an order turns out to need it.
-fn screen(station: Station, index: Size, release: Release) -> Verdict {
-  airing = station.airings[index]
-  if screening.find_fault(station, index, release) is some(fault) { return :faulty(fault) }
-
-  if airing.replaces is some(id) {
-    order = station.orders.find_where(each => each.id == id) else return :replaces_nothing
-    objection =
-      replacements.find_objection(airing, station.orders[order], station.day_starts, release)
-    return if objection is some(reason) { :refused(reason) } else { :not_needed(order) }
-  }
-
-  if station.orders.any(order => order.fits(airing, station)) { :surplus } else { :unordered }
-}
-
 // A stricter order has less airtime, and then fewer trailers. What has expired can't fill it, and
 // so only breaks ties.
 fn flexibility(order: Order, release: Release) -> (Int, Int, Int, Int) {
@@ -282,25 +237,6 @@ pub fn usable_days(order: Order, release: Release) -> Size {
 
   proof count_valid_days(order.trailers, window.first_day, window.last_day + 1, days, release)
   days
-}
-
-fn candidates_for(order: Order, station: Station, lines: [Line]) -> List<Size> {
-  claim result == range_list(0, station.airings.size)
-    .filter(index => is_candidate(index, order, station, lines))
-
-  claim every index in result {
-    index < lines.size
-      and index < station.airings.size
-      and lines[index].verdict is :surplus
-      and is_as_ordered(station.airings[index], order, station)
-  }
-
-  var candidates = List<Size>()
-  for index, airing in station.airings {
-    if lines[index].verdict is :surplus and order.fits(airing, station) { candidates.push(index) }
-  }
-
-  candidates
 }
 
 fn demands_of(turns: [Turn], station: Station, lines: [Line]) -> List<Demand> {
@@ -466,22 +402,6 @@ fn unbilled_spots(order: Order, station: Station, lines: [Line]) -> Size {
   billed = candidates_for(order, station, lines)
     .count(index => station.airings[index].billed >= order.rate)
   max(order.spots - billed, 0)
-}
-
-// The indexes of the sound replacements for an order that haven't been used.
-fn offers_for(order_index: Size, lines: [Line]) -> List<Size> {
-  claim result == range_list(0, lines.size).filter(index => is_offer(index, order_index, lines))
-  claim result.all_distinct(index => index)
-  claim every index in result {
-    index < lines.size and lines[index].verdict == :not_needed(order_index)
-  }
-
-  var offers = List<Size>()
-  for index, line in lines {
-    if line.verdict == :not_needed(order_index) { offers.push(index) }
-  }
-
-  offers
 }
 
 fn make_good(station: Station, order_index: Size, edit lines: List<Line>) -> Delivery {

@@ -1,4 +1,6 @@
 import ./samples { airing, window }
+import ./screening { Fault }
+import ./statement { Verdict }
 
 fn prime() -> Order { samples.order("prime", window(8, 8, "20:00", "23:00")) }
 

@@ -2,23 +2,6 @@
 
 part of settlement
 
-spec fn is_candidate(index: Int, order: Order, station: Station, lines: [Line]) -> Bool {
-  lines.get(index) is some(line)
-    and line.verdict is :surplus
-    and station.airings.get(index) is some(airing)
-    and is_as_ordered(airing, order, station)
-}
-
-// An order's candidates are just the airings that could fill it, and its offers are all unused.
-spec fn is_screened(lines: [Line], station: Station, release: Release) -> Bool {
-  lines.size == station.airings.size and every order_index, order in station.orders {
-    unused_audience(order_index, station, lines) == offered_audience(order_index, station, release)
-      and every index in 0..lines.size {
-        is_candidate(index, order, station, lines) == could_fill(index, order, station, release)
-      }
-  }
-}
-
 spec fn all_spots(turns: [Turn], order: Int) -> Int {
   turns.sum(turn => if turn.order == order { turn.spots } else { 0 })
 }
