@@ -37,3 +37,12 @@ proof fn leaves_others_alone(before: [Line], after: [Line], order: Int, other: I
   require uses_only_offers(before, after, order), other != order
   claim has_same_totals(before, after, other)
 }
+
+// The same airings fill the same orders.
+spec fn keeps_fills(before: [Line], after: [Line]) -> Bool {
+  after.size == before.size and every index, line in before {
+    if line.verdict is :fills(_) or after[index].verdict is :fills(_) {
+      after[index].verdict == line.verdict
+    }
+  }
+}

@@ -3,8 +3,9 @@
 import time { DayNumber }
 import ./broadcast { whole_day }
 import ./campaign { Order, Release, Station }
+import ./expiry { usable_days }
 import ./screening
-import ./settlement { usable_days }
+import ./settlement
 import ./statement { Statement }
 
 // What an order is owed, split by whether it could still air as ordered.
@@ -77,7 +78,7 @@ fn room(order: Order, station: Station, logged: DayNumber, release: Release) -> 
   (opens, closes) = (window.from - station.grace, window.to + station.grace)
   last_valid_day =
     order.trailers.filter_map(trailer => release.last_valid_days.get(trailer)).max() else return 0
-  proof settlement.count_valid_days(
+  proof expiry.count_valid_days(
     order.trailers,
     window.first_day,
     window.last_day + 1,

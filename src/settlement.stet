@@ -1,16 +1,16 @@
 // Settles one station's bill: what each airing earns, and what each order is still owed.
 
-part deliveries, rooms, strictness
+part deliveries, lemmas/filling, rooms
 
-import ./campaign { Airing, Audience, Cents, Order, Release, SpotCount, Station }
+import ./campaign { Order, Release, Station }
 import ./guarantees {
-  adds_up, are_justified, audience_made_up, billed_spots, could_fill, could_make_good, count_filled,
-  earns_something, firm_spots, gave_up_nothing, is_as_ordered, is_pairing, is_stricter, is_valid_on,
-  valid_days, leaves_nothing_over, none_is_needlessly_unfilled, offered_audience,
+  adds_up, are_justified, audience_made_up, could_fill, count_filled, earns_something, firm_spots,
+  gave_up_nothing, is_pairing, leaves_nothing_over, none_is_needlessly_unfilled, offered_audience,
   paid_for_replacements, serves_better, withholds_nothing,
 }
 import ./pairing { Demand }
 import ./pairing_check { held }
+import ./priority { Turn, all_spots, are_ranked, kept_spots, turns_of }
 import ./replacements
 import ./screening {
   candidates_for, is_candidate, is_offer, is_screened, is_unsettled_from, offers_are_sound,
@@ -201,44 +201,6 @@ pub fn spots_with_room(station: Station, release: Release, rooms: [Size]) -> Lis
   filled
 }
 
-// A stricter order has less airtime, and then fewer trailers. What has expired can't fill it, and
-// so only breaks ties.
-fn flexibility(order: Order, release: Release) -> (Int, Int, Int, Int) {
-  claim result == guarantees.choice(order, release)
-
-  window = order.window
-  airtime = usable_days(order, release) * (window.to - window.from)
-  trailers = order.trailers.count(trailer => {
-    release.last_valid_days.get(trailer) is some(last_day) and last_day >= window.first_day
-  })
-
-  (airtime, trailers, window.airtime(), order.trailers.size)
-}
-
-// How many of an order's days have a valid trailer. Trailers only expire, so these are its first.
-pub fn usable_days(order: Order, release: Release) -> Size {
-  claim result
-    == valid_days(order.trailers, order.window.first_day, order.window.last_day + 1, release)
-
-  window = order.window
-  var days = 0
-  for index, trailer in order.trailers {
-    invariant 0 <= days <= window.last_day + 1 - window.first_day
-
-    // The days counted so far are just those on which a trailer seen so far is valid.
-    invariant every day in window.first_day..=window.last_day {
-      (day < window.first_day + days)
-        == any seen in order.trailers[..index] { is_valid_on(seen, day, release) }
-    }
-
-    last_day = release.last_valid_days.get(trailer) else continue
-    days = max(days, min(last_day, window.last_day) - window.first_day + 1)
-  }
-
-  proof count_valid_days(order.trailers, window.first_day, window.last_day + 1, days, release)
-  days
-}
-
 fn demands_of(turns: [Turn], station: Station, lines: [Line]) -> List<Demand> {
   turns.map(turn => {
     order = station.orders[turn.order]
@@ -315,93 +277,6 @@ fn fill_orders(station: Station, release: Release, edit lines: List<Line>) {
   } by {
     best_turns_are_best_orders(lines, holders, turns, demands, station, release)
   }
-}
-
-// Some of an order's spots, and the audience that replacements could make up for each of them.
-type Turn { order: Size, spots: SpotCount, cover: Int, waits: Bool = false }
-
-// The strictest orders come first. Among equals, spots that replacements cover in full come last,
-// so that they never take an airing from one that needs it. Then it's the least cover first, and
-// then the dearest. But covered spots wait until after every order's others, as far as the bill
-// suggests that they were missed.
-fn turns_of(station: Station, release: Release, lines: [Line]) -> List<Turn> {
-  claim are_ranked(result, station.orders, release)
-  claim every index, order in station.orders { all_spots(result, index) == order.spots }
-  claim if is_screened(lines, station, release) {
-    every order in 0..station.orders.size {
-      kept_spots(result, order) == firm_spots(order, station, release)
-    }
-  }
-
-  var turns = List<Turn>()
-  for index, order in station.orders {
-    invariant every turn in turns { turn.order < index }
-    invariant every done in 0..index { all_spots(turns, done) == station.orders[done].spots }
-    invariant if is_screened(lines, station, release) {
-      every done in 0..index {
-        kept_spots(turns, done) == firm_spots(done, station, release)
-      }
-    }
-
-    turns.append(split_into_turns(index, station, lines))
-  }
-
-  turns.sorted_by(turn => {
-    order = station.orders[turn.order]
-    is_covered = turn.cover == order.audience
-    (turn.waits, flexibility(order, release), is_covered, turn.cover, -order.rate)
-  })
-}
-
-// Splits one order's spots by how far its replacements cover them, and whether they wait.
-fn split_into_turns(index: Size, station: Station, lines: [Line]) -> List<Turn> {
-  claim every turn in result { turn.order == index }
-  claim all_spots(result, index) == station.orders[index].spots
-  claim every release: Release {
-    if is_screened(lines, station, release) {
-      kept_spots(result, index) == firm_spots(index, station, release)
-    }
-  }
-
-  order = station.orders[index]
-  offered =
-    offers_for(index, lines).sum(offer => min(station.airings[offer].audience, order.audience))
-  prove if lines.size == station.airings.size { offered == unused_audience(index, station, lines) }
-  covered = min(offered / order.audience, order.spots)
-  waiting = if covered == 0 { 0 } else { min(covered, unbilled_spots(order, station, lines)) }
-  var turns = List<Turn>()
-  if waiting > 0 {
-    turns.push(Turn { order: index, spots: waiting, cover: order.audience, waits: true })
-  }
-
-  if covered > waiting {
-    turns.push(Turn { order: index, spots: covered - waiting, cover: order.audience })
-  }
-
-  // What's left over covers a part of one more spot.
-  others = order.spots - covered
-  if others > 0 {
-    turns.push(Turn { order: index, spots: 1, cover: offered % order.audience })
-  }
-
-  if others > 1 {
-    turns.push(Turn { order: index, spots: others - 1, cover: 0 })
-  }
-
-  turns
-}
-
-// An order's spots, less the airings that could fill it and are billed at its rate or more.
-fn unbilled_spots(order: Order, station: Station, lines: [Line]) -> Size {
-  claim every release: Release {
-    if is_screened(lines, station, release) and station.orders.has(order) {
-      result == order.spots - billed_spots(order, station, release)
-    }
-  }
-
-  billed = candidates_for(order, station, lines)
-    .count(index => station.airings[index].billed >= order.rate)
-  max(order.spots - billed, 0)
 }
 
 fn make_good(station: Station, order_index: Size, edit lines: List<Line>) -> Delivery {

@@ -1,3 +1,4 @@
+import ./campaign { Airing, Audience, Cents }
 import ./samples { airing, window }
 import ./screening { Fault }
 import ./statement { Verdict }
