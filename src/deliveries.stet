@@ -1,48 +1,112 @@
-// Why each order's delivery is right, and stays so while later orders are made good.
+// Uses each order's replacements for the spots that it missed, and finds what it's still owed.
 
-part of settlement
+part lemmas/deliveries
 
-spec fn is_delivered(delivery: Delivery, index: Int, order: Order, lines: [Line]) -> Bool {
-  adds_up(delivery, order)
-    and delivery.aired == count_filled(lines, index)
-    and delivery.made_up == audience_made_up(lines, index)
-    and paid_for_replacements(lines, index) * order.audience <= order.rate * delivery.made_up
-    and withholds_nothing(lines, index, order)
-    and (delivery.owed == 0 or every airing in 0..lines.size { not is_offer(airing, index, lines) })
+import ./campaign { Order, Release, Station }
+import ./guarantees {
+  adds_up, are_justified, audience_made_up, count_filled, offered_audience, paid_for_replacements,
+  withholds_nothing,
 }
+import ./replacements
+import ./screening { is_offer, is_unsettled_from, offers_are_sound, offers_for, unused_audience }
+import ./statement { Delivery, Line, split_bill }
 
-// All the audience on offer was used, or else all that was needed.
-spec fn uses_up(delivery: Delivery, offered: Int) -> Bool {
-  delivery.made_up == min(delivery.made_up + delivery.owed, offered)
-}
-
-// The only change is that some of the order's unused replacements now count for it.
-spec fn uses_only_offers(before: [Line], after: [Line], order: Int) -> Bool {
-  after.size == before.size and every index, line in before {
-    after[index] == line
-      or (line.verdict is :not_needed(named)
-        and named == order
-        and after[index].verdict is :makes_good(missed, _)
-        and missed == order)
+// Returns a delivery for each order. The lines have been filled, and no replacement is used yet.
+pub fn make_good_all(station: Station, release: Release, edit lines: List<Line>) -> List<Delivery> {
+  proved require are_justified(lines, station, release), is_unsettled_from(0, lines)
+  proved require screening.is_in_time_order(station.airings)
+  claim are_justified(lines, station, release) and keeps_fills(old lines, lines)
+  claim every order in 0..station.orders.size {
+    count_filled(lines, order) == count_filled(old lines, order)
   }
-}
 
-spec fn has_same_totals(before: [Line], after: [Line], order: Int) -> Bool {
-  count_filled(after, order) == count_filled(before, order)
-    and audience_made_up(after, order) == audience_made_up(before, order)
-    and paid_for_replacements(after, order) == paid_for_replacements(before, order)
-}
+  claim result.size == station.orders.size and every order, delivery in result {
+    is_delivered(delivery, order, station.orders[order], lines)
+      and uses_up(delivery, offered_audience(order, station, release))
+  }
 
-proof fn leaves_others_alone(before: [Line], after: [Line], order: Int, other: Int) {
-  require uses_only_offers(before, after, order), other != order
-  claim has_same_totals(before, after, other)
-}
+  var deliveries = List<Delivery>()
+  for order in 0..station.orders.size {
+    invariant keeps_fills(old lines, lines)
+    invariant deliveries.size == order
+    invariant is_unsettled_from(order, lines)  // Later orders' replacements are still unused.
+    invariant every done, delivery in deliveries {
+      is_delivered(delivery, done, station.orders[done], lines)
+        and uses_up(delivery, offered_audience(done, station, release))
+    }
 
-// The same airings fill the same orders.
-spec fn keeps_fills(before: [Line], after: [Line]) -> Bool {
-  after.size == before.size and every index, line in before {
-    if line.verdict is :fills(_) or after[index].verdict is :fills(_) {
-      after[index].verdict == line.verdict
+    spec before = lines
+    proof offers_are_sound(lines, order, station, release)
+    deliveries.push(make_good(station, order, edit lines))
+    prove every done in 0..order { has_same_totals(before, lines, done) } by {
+      leaves_others_alone(before, lines, order, done)
     }
   }
+
+  deliveries
+}
+
+fn make_good(station: Station, order_index: Size, edit lines: List<Line>) -> Delivery {
+  proved require lines.size == station.airings.size, is_unsettled_from(order_index, lines)
+  proved require every index, airing in station.airings {
+    if is_offer(index, order_index, lines) { airing.audience > 0 }
+  }
+
+  claim uses_only_offers(old lines, lines, order_index)
+  claim is_delivered(result, order_index, station.orders[order_index], lines)
+  claim uses_up(result, unused_audience(order_index, station, old lines))
+  claim every release: Release {
+    if are_justified(old lines, station, release) { are_justified(lines, station, release) }
+  }
+
+  order = station.orders[order_index]
+  aired = lines.count(line => line.verdict == :fills(order_index))
+  missed = order.spots - aired
+
+  // Billed offers go first, so that a free one doesn't turn them into disputes.
+  offers = offers_for(order_index, lines)
+    .sorted_by(index => (-station.airings[index].billed, -station.airings[index].audience))
+  airings = offers.map(index => station.airings[index])
+  awards = replacements.award(order, missed, airings)
+
+  // Every offer was considered, so the awards draw on all the audience that's on offer.
+  prove every index in 0..lines.size {
+    if is_offer(index, order_index, lines) {
+      any offer in offers { offer == index }
+    }
+  }
+
+  prove offers.sum(index => min(station.airings[index].audience, order.audience))
+    == unused_audience(order_index, station, lines)
+  prove awards.sum(award => award.audience)
+    == min(missed * order.audience, unused_audience(order_index, station, lines))
+  for position, index in offers {
+    invariant if replacements.are_at_limit(awards, airings, order) {
+      guarantees.are_paid_in_full(lines, order_index, order)
+    }
+
+    invariant every done in 0..position {
+      awards[done].audience == 0 or not is_offer(offers[done], order_index, lines)
+    }
+
+    invariant uses_only_offers(old lines, lines, order_index)
+    invariant every later in position..offers.size {
+      lines[offers[later]].verdict == :not_needed(order_index)
+    }
+
+    invariant audience_made_up(lines, order_index)
+      == awards[..position].sum(award => award.audience)
+    invariant paid_for_replacements(lines, order_index)
+      == awards[..position].sum(award => award.payable)
+
+    award = awards[position]
+    if award.audience == 0 { continue }
+    lines[index] =
+      split_bill(station.airings[index], :makes_good(order_index, award.audience), award.payable)
+  }
+
+  prove withholds_nothing(lines, order_index, order)
+  prove aired == count_filled(lines, order_index)
+  made_up = awards.sum(award => award.audience)
+  Delivery { aired, made_up, owed: missed * order.audience - made_up }
 }

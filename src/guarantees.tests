@@ -1,6 +1,7 @@
 // Settles small, crowded stations, and compares each statement with a model that tries every
 // pairing. The model works on the drawn numbers, and shares no code with the program.
 
+import ./rooms { spots_with_room }
 import ./samples
 import ./settlement
 import ./statement { Statement }
@@ -261,8 +262,7 @@ test "with later airings that fit one order alone, each spot is still filled in 
   }
 
   station = drawn_station(orders, airings, grace)
-  expect settlement.spots_with_room(station, samples.release(), rooms.map(room => Size(room)))
-    == counts
+  expect spots_with_room(station, samples.release(), rooms.map(room => Size(room))) == counts
 }
 
 // What an order lacks if this many of its spots air as ordered: billed spots, and audience.

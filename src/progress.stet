@@ -4,6 +4,7 @@ import time { DayNumber }
 import ./broadcast { whole_day }
 import ./campaign { Order, Release, Station }
 import ./expiry { usable_days }
+import ./rooms { spots_with_room }
 import ./screening
 import ./settlement
 import ./statement { Statement }
@@ -42,7 +43,7 @@ pub fn assess(
 
   logged = station.last_logged_day(as_of)
   rooms = station.orders.map(order => room(order, station, logged, release))
-  most_spots = settlement.spots_with_room(station, release, rooms)
+  most_spots = spots_with_room(station, release, rooms)
   outlooks = List.filled_by(station.orders.size, index => {
     delivery = statement.deliveries[index]
     more_spots = most_spots[index] - delivery.aired

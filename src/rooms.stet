@@ -1,96 +1,73 @@
-// Why later airings that fit one order alone never cost any order a spot.
+// Works out how many spots each order could still get in mid-campaign.
 
-part of settlement
+part lemmas/rooms
 
-// The lines fill orders as some pairing does that passes its check for these turns.
-spec fn follows_turns(lines: [Line], turns: [Turn], demands: [Demand]) -> Bool {
-  any holders: List<Size?> { is_checked_pairing(holders, lines, turns, demands) }
-}
+import ./campaign { Release, Station }
+import ./filling { demands_of, follows_turns, held_by_order, is_checked_pairing }
+import ./guarantees { count_filled }
+import ./pairing { Demand }
+import ./pairing_check { held }
+import ./priority { Turn, all_spots, turns_of }
+import ./screening { screen_all }
+import ./settlement { settle }
+import ./statement { Line }
 
-spec fn is_checked_pairing(
-  holders: [Size?],
-  lines: [Line],
-  turns: [Turn],
-  demands: [Demand],
-) -> Bool {
-  holders.size == lines.size
-    and are_filled_by(lines, holders, turns)
-    and pairing_check.is_allowed(demands, holders)
-    and pairing_check.has_no_way_out(demands, holders)
-}
+// How many spots each order would get if it also had as many later airings as its room, which fit
+// it alone. Only real airings decide which spots wait, so the turns are the same as in `settle`.
+pub fn spots_with_room(station: Station, release: Release, rooms: [Size]) -> List<Int> {
+  require screening.is_chronological(station.airings), rooms.size == station.orders.size
+  claim result.size == station.orders.size
 
-// The spots that are no longer asked for, of an order's turns that come before `end`.
-spec fn spots_excused(fewer: [Demand], turns: [Turn], order: Int, end: Int) -> Int {
-  range_list(0, end).sum(rank => {
-    if turns.get(rank) is some(turn) and turn.order == order and fewer.get(rank) is some(demand) {
-      turn.spots - demand.spots
-    } else {
-      0
+  // An order's room is all its own, and nobody's later airings cost it a real one.
+  claim every index, order in station.orders { result[index] >= min(rooms[index], order.spots) }
+  claim if settle(station, release) returns statement {
+    every index, delivery in statement.deliveries { result[index] >= delivery.aired }
+  }
+
+  lines = screen_all(station, release)
+  turns = turns_of(station, release, lines)
+  var demands = demands_of(turns, station, lines)
+  spec whole = demands
+
+  // No other order can use an order's later airings, so its first turns take those, and leave the
+  // real ones to be paired.
+  var filled = List.filled(station.orders.size, 0)
+  for rank, turn in turns {
+    invariant every order, count in filled {
+      count == min(rooms[order], all_spots(turns[..rank], order))
+        and count == spots_excused(demands, turns, order, rank)
     }
-  })
-}
 
-proof fn room_costs_no_spot(
-  lines: [Line],
-  demands: [Demand],
-  after: [Size?],
-  fewer: [Demand],
-  turns: [Turn],
-  order: Int,
-) {
-  require demands.size == turns.size,
-    every rank, turn in turns { demands[rank].spots == turn.spots }
-  require follows_turns(lines, turns, demands), after.size == lines.size
-  require pairing_check.asks_less(fewer, demands)
-  require pairing_check.is_allowed(fewer, after), pairing_check.has_no_way_out(fewer, after)
-  claim count_filled(lines, order)
-    <= held_by_order(after, turns, order, turns.size)
-      + spots_excused(fewer, turns, order, turns.size)
+    later = min(turn.spots, rooms[turn.order] - filled[turn.order])
+    spec before = demands
+    demands[rank].spots -= later
+    filled[turn.order] += later
+    prove every order in 0..filled.size {
+      spots_excused(demands, turns, order, rank) == spots_excused(before, turns, order, rank)
+    }
+  }
 
-  prove every before: List<Size?> {
-    if is_checked_pairing(before, lines, turns, demands) {
-      count_filled(lines, order)
-        <= held_by_order(after, turns, order, turns.size)
-          + spots_excused(fewer, turns, order, turns.size)
+  holders = pairing.pair(demands, station.airings.map(airing => airing.billed))
+  for index, holder in holders {
+    invariant filled.size == station.orders.size and every order, count in filled {
+      count
+        == spots_excused(demands, turns, order, turns.size)
+          + held_by_order(holders[..index], turns, order, turns.size)
+    }
+
+    if holder is some(rank) { filled[turns[rank].order] += 1 }
+  }
+
+  // However the real airings alone were paired in these turns, each order has at least as many.
+  prove every real: List<Line> {
+    every order, count in filled {
+      if real.size == holders.size and follows_turns(real, turns, whole) {
+        count >= count_filled(real, order)
+      }
     }
   } by {
-    prove every rank in 0..turns.size {
-      held(after, rank) >= min(held(before, rank), fewer[rank].spots)
-    } by {
-      pairing_check.asking_less_costs_nothing(demands, before, fewer, after, rank)
-    }
-
-    no_turn_loses(before, after, fewer, turns, order, turns.size)
-  }
-}
-
-// What's true of each turn adds up over an order's turns.
-proof fn no_turn_loses(
-  before: [Size?],
-  after: [Size?],
-  fewer: [Demand],
-  turns: [Turn],
-  order: Int,
-  end: Int,
-) {
-  require 0 <= end <= turns.size == fewer.size
-  require every rank, turn in turns {
-    held(before, rank) <= held(after, rank) + turn.spots - fewer[rank].spots
+    room_costs_no_spot(real, whole, holders, demands, turns, order)
   }
 
-  claim held_by_order(before, turns, order, end)
-    <= held_by_order(after, turns, order, end) + spots_excused(fewer, turns, order, end)
-
-  if end > 0 {
-    no_turn_loses(before, after, fewer, turns, order, end - 1)
-    one_more_turn(before, turns, order, end - 1)  // Both sides gain the same turn,
-    one_more_turn(after, turns, order, end - 1)   // which loses only spots that it was excused.
-  }
-}
-
-proof fn one_more_turn(holders: [Size?], turns: [Turn], order: Int, end: Int) {
-  require 0 <= end < turns.size
-  claim held_by_order(holders, turns, order, end + 1)
-    == held_by_order(holders, turns, order, end)
-      + if turns[end].order == order { held(holders, end) } else { 0 }
+  filled
 }

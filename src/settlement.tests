@@ -1,7 +1,7 @@
-import ./campaign { Airing, Audience, Cents }
+import ./campaign { Airing, Audience, Cents, Order }
 import ./samples { airing, window }
 import ./screening { Fault }
-import ./statement { Verdict }
+import ./statement { Delivery, Line, Verdict }
 
 fn prime() -> Order { samples.order("prime", window(8, 8, "20:00", "23:00")) }
 

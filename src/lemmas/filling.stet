@@ -1,6 +1,6 @@
 // Why no order is overfilled, and one gives way only once it has its firm spots.
 
-part of settlement
+part of filling
 
 // Each airing that a turn holds fills that turn's order, and the others fill none.
 spec fn are_filled_by(lines: [Line], holders: [Size?], turns: [Turn]) -> Bool {
@@ -20,7 +20,7 @@ spec fn has_unfilled_turn(holders: [Size?], turns: [Turn], order: Int) -> Bool {
 }
 
 // Counts the airings held by those of an order's turns that come before `end`.
-spec fn held_by_order(holders: [Size?], turns: [Turn], order: Int, end: Int) -> Int {
+pub spec fn held_by_order(holders: [Size?], turns: [Turn], order: Int, end: Int) -> Int {
   holders.count(
     holder => holder is some(rank)
       and rank < end
@@ -143,4 +143,21 @@ proof fn best_turns_are_best_orders(
       other, rank, wanted_by, lines, holders, turns, demands, station, release,
     )
   }
+}
+
+// The lines fill orders as some pairing does that passes its check for these turns.
+pub spec fn follows_turns(lines: [Line], turns: [Turn], demands: [Demand]) -> Bool {
+  any holders: List<Size?> { is_checked_pairing(holders, lines, turns, demands) }
+}
+
+pub spec fn is_checked_pairing(
+  holders: [Size?],
+  lines: [Line],
+  turns: [Turn],
+  demands: [Demand],
+) -> Bool {
+  holders.size == lines.size
+    and are_filled_by(lines, holders, turns)
+    and pairing_check.is_allowed(demands, holders)
+    and pairing_check.has_no_way_out(demands, holders)
 }
