@@ -16,30 +16,30 @@ pub fn make_good_all(station: Station, release: Release, edit lines: List<Line>)
   proved require are_justified(lines, station, release), is_unsettled_from(0, lines)
   proved require screening.is_in_time_order(station.airings)
   claim are_justified(lines, station, release) and keeps_fills(old lines, lines)
-  claim every order in 0..station.orders.size {
-    count_filled(lines, order) == count_filled(old lines, order)
+  claim every order_index in 0..station.orders.size {
+    count_filled(lines, order_index) == count_filled(old lines, order_index)
   }
 
-  claim result.size == station.orders.size and every order, delivery in result {
-    is_delivered(delivery, order, station.orders[order], lines)
-      and uses_up(delivery, offered_audience(order, station, release))
+  claim result.size == station.orders.size and every order_index, delivery in result {
+    is_delivered(delivery, order_index, station.orders[order_index], lines)
+      and uses_up(delivery, offered_audience(order_index, station, release))
   }
 
   var deliveries = List<Delivery>()
-  for order in 0..station.orders.size {
+  for order_index in 0..station.orders.size {
     invariant keeps_fills(old lines, lines)
-    invariant deliveries.size == order
-    invariant is_unsettled_from(order, lines)  // Later orders' replacements are still unused.
+    invariant deliveries.size == order_index
+    invariant is_unsettled_from(order_index, lines)  // Later orders' replacements are still unused.
     invariant every done, delivery in deliveries {
       is_delivered(delivery, done, station.orders[done], lines)
         and uses_up(delivery, offered_audience(done, station, release))
     }
 
     spec before = lines
-    proof offers_are_sound(lines, order, station, release)
-    deliveries.push(make_good(station, order, edit lines))
-    prove every done in 0..order { has_same_totals(before, lines, done) } by {
-      leaves_others_alone(before, lines, order, done)
+    proof offers_are_sound(lines, order_index, station, release)
+    deliveries.push(make_good(station, order_index, edit lines))
+    prove every done in 0..order_index { has_same_totals(before, lines, done) } by {
+      leaves_others_alone(before, lines, order_index, done)
     }
   }
 

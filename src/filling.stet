@@ -15,7 +15,7 @@ import ./statement { Line, split_bill }
 
 pub fn demands_of(turns: [Turn], station: Station, lines: [Line]) -> List<Demand> {
   turns.map(turn => {
-    order = station.orders[turn.order]
+    order = station.orders[turn.order_index]
     Demand {
       spots: turn.spots,
       rate: order.rate,
@@ -59,29 +59,32 @@ pub fn fill_orders(station: Station, release: Release, edit lines: List<Line>) {
     invariant are_filled_by(lines, holders[..index], turns)
 
     rank = holder else continue
-    order = turns[rank].order
-    lines[index] = split_bill(station.airings[index], :fills(order), station.orders[order].rate)
+    order_index = turns[rank].order_index
+    lines[index] =
+      split_bill(station.airings[index], :fills(order_index), station.orders[order_index].rate)
   }
 
   // An unfilled turn lost its candidates only to earlier ones.
   prove every rank, turn in turns {
     every index in 0..lines.size {
       if held(holders, rank) != turn.spots
-          and is_candidate(index, station.orders[turn.order], station, old lines) {
+          and is_candidate(index, station.orders[turn.order_index], station, old lines) {
         holders.get(index) is some(some(holder)) and holder <= rank
       }
     }
   }
 
   // An order has what its turns hold, so it's short only if one of them is.
-  prove every order in 0..station.orders.size {
-    count_filled(lines, order) <= all_spots(turns, order)
-      and (count_filled(lines, order) == all_spots(turns, order)
-        or any rank, turn in turns { turn.order == order and held(holders, rank) != turn.spots })
-      and (count_filled(lines, order) >= kept_spots(turns, order)
-        or has_unfilled_turn(holders, turns, order))
+  prove every order_index in 0..station.orders.size {
+    count_filled(lines, order_index) <= all_spots(turns, order_index)
+      and (count_filled(lines, order_index) == all_spots(turns, order_index)
+        or any rank, turn in turns {
+          turn.order_index == order_index and held(holders, rank) != turn.spots
+        })
+      and (count_filled(lines, order_index) >= kept_spots(turns, order_index)
+        or has_unfilled_turn(holders, turns, order_index))
   } by {
-    turns_add_up(holders, turns, order, turns.size)
+    turns_add_up(holders, turns, order_index, turns.size)
   }
 
   prove if is_screened(old lines, station, release) {

@@ -228,8 +228,8 @@ pub spec fn firm_spots(order_index: Int, station: Station, release: Release) -> 
   max(order.spots - covered, billed_spots(order, station, release))
 }
 
-pub spec fn count_filled(lines: [Line], order: Int) -> Int {
-  lines.count(line => line.verdict is :fills(filled) and filled == order)
+pub spec fn count_filled(lines: [Line], order_index: Int) -> Int {
+  lines.count(line => line.verdict is :fills(filled) and filled == order_index)
 }
 
 // Each airing that could fill the order fills some order.
@@ -286,10 +286,10 @@ pub spec fn serves_better(
 // Each order has its firm spots, or else no pairing serves it better.
 pub spec fn none_is_needlessly_unfilled(lines: [Line], station: Station, release: Release) -> Bool {
   every other: List<Size?> {
-    every order in 0..station.orders.size {
+    every order_index in 0..station.orders.size {
       if is_pairing(other, station, release)
-          and count_filled(lines, order) < firm_spots(order, station, release) {
-        not serves_better(other, order, lines, station.orders, release)
+          and count_filled(lines, order_index) < firm_spots(order_index, station, release) {
+        not serves_better(other, order_index, lines, station.orders, release)
       }
     }
   }
@@ -334,16 +334,16 @@ pub spec fn offered_audience(order_index: Int, station: Station, release: Releas
   })
 }
 
-pub spec fn audience_made_up(lines: [Line], order: Int) -> Int {
+pub spec fn audience_made_up(lines: [Line], order_index: Int) -> Int {
   lines.sum(line => match line.verdict {
-    :makes_good(missed, audience) if missed == order => audience
+    :makes_good(missed, audience) if missed == order_index => audience
     else => 0
   })
 }
 
-pub spec fn paid_for_replacements(lines: [Line], order: Int) -> Int {
+pub spec fn paid_for_replacements(lines: [Line], order_index: Int) -> Int {
   lines.sum(line => match line.verdict {
-    :makes_good(missed, _) if missed == order => line.payable
+    :makes_good(missed, _) if missed == order_index => line.payable
     else => 0
   })
 }

@@ -7,22 +7,22 @@ import ./statement { Line }
 import ./strictness { flexibility }
 
 // Some of an order's spots, and the audience that replacements could make up for each of them.
-pub data Turn { order: Size, spots: SpotCount, cover: Int, waits: Bool = false }
+pub data Turn { order_index: Size, spots: SpotCount, cover: Int, waits: Bool = false }
 
-pub spec fn all_spots(turns: [Turn], order: Int) -> Int {
-  turns.sum(turn => if turn.order == order { turn.spots } else { 0 })
+pub spec fn all_spots(turns: [Turn], order_index: Int) -> Int {
+  turns.sum(turn => if turn.order_index == order_index { turn.spots } else { 0 })
 }
 
 // How many of an order's spots don't wait.
-pub spec fn kept_spots(turns: [Turn], order: Int) -> Int {
-  turns.sum(turn => if turn.order == order and not turn.waits { turn.spots } else { 0 })
+pub spec fn kept_spots(turns: [Turn], order_index: Int) -> Int {
+  turns.sum(turn => if turn.order_index == order_index and not turn.waits { turn.spots } else { 0 })
 }
 
 // A turn that doesn't wait comes before those of more flexible orders.
 pub spec fn are_ranked(turns: [Turn], orders: [Order], release: Release) -> Bool {
-  (every turn in turns { turn.order < orders.size }) and every later, turn in turns {
+  (every turn in turns { turn.order_index < orders.size }) and every later, turn in turns {
     turn.waits or every earlier in 0..later {
-      not is_stricter(orders[turn.order], orders[turns[earlier].order], release)
+      not is_stricter(orders[turn.order_index], orders[turns[earlier].order_index], release)
     }
   }
 }
@@ -35,14 +35,14 @@ pub fn turns_of(station: Station, release: Release, lines: [Line]) -> List<Turn>
   claim are_ranked(result, station.orders, release)
   claim every index, order in station.orders { all_spots(result, index) == order.spots }
   claim if is_screened(lines, station, release) {
-    every order in 0..station.orders.size {
-      kept_spots(result, order) == firm_spots(order, station, release)
+    every order_index in 0..station.orders.size {
+      kept_spots(result, order_index) == firm_spots(order_index, station, release)
     }
   }
 
   var turns = List<Turn>()
   for index, order in station.orders {
-    invariant every turn in turns { turn.order < index }
+    invariant every turn in turns { turn.order_index < index }
     invariant every done in 0..index { all_spots(turns, done) == station.orders[done].spots }
     invariant if is_screened(lines, station, release) {
       every done in 0..index {
@@ -54,45 +54,48 @@ pub fn turns_of(station: Station, release: Release, lines: [Line]) -> List<Turn>
   }
 
   turns.sorted_by(turn => {
-    order = station.orders[turn.order]
+    order = station.orders[turn.order_index]
     is_covered = turn.cover == order.audience
     (turn.waits, flexibility(order, release), is_covered, turn.cover, -order.rate)
   })
 }
 
 // Splits one order's spots by how far its replacements cover them, and whether they wait.
-fn split_into_turns(index: Size, station: Station, lines: [Line]) -> List<Turn> {
-  claim every turn in result { turn.order == index }
-  claim all_spots(result, index) == station.orders[index].spots
+fn split_into_turns(order_index: Size, station: Station, lines: [Line]) -> List<Turn> {
+  claim every turn in result { turn.order_index == order_index }
+  claim all_spots(result, order_index) == station.orders[order_index].spots
   claim every release: Release {
     if is_screened(lines, station, release) {
-      kept_spots(result, index) == firm_spots(index, station, release)
+      kept_spots(result, order_index) == firm_spots(order_index, station, release)
     }
   }
 
-  order = station.orders[index]
-  offered =
-    offers_for(index, lines).sum(offer => min(station.airings[offer].audience, order.audience))
-  prove if lines.size == station.airings.size { offered == unused_audience(index, station, lines) }
+  order = station.orders[order_index]
+  offered = offers_for(order_index, lines)
+    .sum(offer => min(station.airings[offer].audience, order.audience))
+  prove if lines.size == station.airings.size {
+    offered == unused_audience(order_index, station, lines)
+  }
+
   covered = min(offered / order.audience, order.spots)
   waiting = if covered == 0 { 0 } else { min(covered, unbilled_spots(order, station, lines)) }
   var turns = List<Turn>()
   if waiting > 0 {
-    turns.push(Turn { order: index, spots: waiting, cover: order.audience, waits: true })
+    turns.push(Turn { order_index, spots: waiting, cover: order.audience, waits: true })
   }
 
   if covered > waiting {
-    turns.push(Turn { order: index, spots: covered - waiting, cover: order.audience })
+    turns.push(Turn { order_index, spots: covered - waiting, cover: order.audience })
   }
 
   // What's left over covers a part of one more spot.
   others = order.spots - covered
   if others > 0 {
-    turns.push(Turn { order: index, spots: 1, cover: offered % order.audience })
+    turns.push(Turn { order_index, spots: 1, cover: offered % order.audience })
   }
 
   if others > 1 {
-    turns.push(Turn { order: index, spots: others - 1, cover: 0 })
+    turns.push(Turn { order_index, spots: others - 1, cover: 0 })
   }
 
   turns

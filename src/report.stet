@@ -222,8 +222,8 @@ pub fn sheet(accounts: [Account]) -> Text {
         station.name,
         airing.id,
         when(airing.at),
-        if line.verdict is :fills(order) | :makes_good(order, _) {
-          station.orders[order].id
+        if line.verdict is :fills(order_index) | :makes_good(order_index, _) {
+          station.orders[order_index].id
         } else {
           ""
         },

@@ -33,40 +33,41 @@ pub fn spots_with_room(station: Station, release: Release, rooms: [Size]) -> Lis
   // real ones to be paired.
   var filled = List.filled(station.orders.size, 0)
   for rank, turn in turns {
-    invariant every order, count in filled {
-      count == min(rooms[order], all_spots(turns[..rank], order))
-        and count == spots_excused(demands, turns, order, rank)
+    invariant every order_index, count in filled {
+      count == min(rooms[order_index], all_spots(turns[..rank], order_index))
+        and count == spots_excused(demands, turns, order_index, rank)
     }
 
-    later = min(turn.spots, rooms[turn.order] - filled[turn.order])
+    later = min(turn.spots, rooms[turn.order_index] - filled[turn.order_index])
     spec before = demands
     demands[rank].spots -= later
-    filled[turn.order] += later
-    prove every order in 0..filled.size {
-      spots_excused(demands, turns, order, rank) == spots_excused(before, turns, order, rank)
+    filled[turn.order_index] += later
+    prove every order_index in 0..filled.size {
+      spots_excused(demands, turns, order_index, rank)
+        == spots_excused(before, turns, order_index, rank)
     }
   }
 
   holders = pairing.pair(demands, station.airings.map(airing => airing.billed))
   for index, holder in holders {
-    invariant filled.size == station.orders.size and every order, count in filled {
+    invariant filled.size == station.orders.size and every order_index, count in filled {
       count
-        == spots_excused(demands, turns, order, turns.size)
-          + held_by_order(holders[..index], turns, order, turns.size)
+        == spots_excused(demands, turns, order_index, turns.size)
+          + held_by_order(holders[..index], turns, order_index, turns.size)
     }
 
-    if holder is some(rank) { filled[turns[rank].order] += 1 }
+    if holder is some(rank) { filled[turns[rank].order_index] += 1 }
   }
 
   // However the real airings alone were paired in these turns, each order has at least as many.
   prove every real: List<Line> {
-    every order, count in filled {
+    every order_index, count in filled {
       if real.size == holders.size and follows_turns(real, turns, whole) {
-        count >= count_filled(real, order)
+        count >= count_filled(real, order_index)
       }
     }
   } by {
-    room_costs_no_spot(real, whole, holders, demands, turns, order)
+    room_costs_no_spot(real, whole, holders, demands, turns, order_index)
   }
 
   filled

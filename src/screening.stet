@@ -96,10 +96,10 @@ fn screen(station: Station, index: Size, release: Release) -> Verdict {
   if find_fault(station, index, release) is some(fault) { return :faulty(fault) }
 
   if airing.replaces is some(id) {
-    order = station.orders.find_where(each => each.id == id) else return :replaces_nothing
+    order_index = station.orders.find_where(each => each.id == id) else return :replaces_nothing
     objection =
-      replacements.find_objection(airing, station.orders[order], station.day_starts, release)
-    return if objection is some(reason) { :refused(reason) } else { :not_needed(order) }
+      replacements.find_objection(airing, station.orders[order_index], station.day_starts, release)
+    return if objection is some(reason) { :refused(reason) } else { :not_needed(order_index) }
   }
 
   if station.orders.any(order => order.fits(airing, station)) { :surplus } else { :unordered }

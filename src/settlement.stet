@@ -26,10 +26,10 @@ pub fn settle(station: Station, release: Release) -> Statement {
 
   // No airing of any kind counts toward an order that was still more than 28 days off.
   claim every index, line in result.lines {
-    if line.verdict is :fills(order) | :makes_good(order, _) {
+    if line.verdict is :fills(order_index) | :makes_good(order_index, _) {
       not replacements.is_too_early(
         station.airings[index],
-        station.orders[order],
+        station.orders[order_index],
         station.day_starts,
       )
     }
@@ -83,7 +83,7 @@ pub fn settle(station: Station, release: Release) -> Statement {
   }
 
   claim every line in result.lines {
-    if line.verdict is :not_needed(order) { result.deliveries[order].owed == 0 }
+    if line.verdict is :not_needed(order_index) { result.deliveries[order_index].owed == 0 }
   }
 
   // An order's replacements together cost no more per viewer than the order.
@@ -101,10 +101,10 @@ pub fn settle(station: Station, release: Release) -> Statement {
   claim follows_turns(result.lines, turns, demands_of(turns, station, screened))
 
   var lines = screen_all(station, release)
-  prove every order in 0..station.orders.size {
-    unused_audience(order, station, lines) == offered_audience(order, station, release)
+  prove every order_index in 0..station.orders.size {
+    unused_audience(order_index, station, lines) == offered_audience(order_index, station, release)
   } by {
-    offers_are_sound(lines, order, station, release)
+    offers_are_sound(lines, order_index, station, release)
   }
 
   prove is_screened(lines, station, release)

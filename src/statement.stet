@@ -4,16 +4,16 @@ import ./campaign { Airing, Audience, Cents }
 import ./replacements { Objection }
 import ./screening { Fault }
 
-// An order is named by its index among the station's orders.
+// An order_index is a position among the station's orders.
 pub type Verdict =
-  | fills(order: Size)
-  | makes_good(order: Size, audience: Audience)
+  | fills(order_index: Size)
+  | makes_good(order_index: Size, audience: Audience)
   | faulty(Fault)
   | unordered         // It fits no order.
   | surplus           // The orders that it fits are filled.
   | replaces_nothing  // The order that it names isn't one of the station's.
   | refused(Objection)
-  | not_needed(order: Size)  // It's a sound replacement, but there's nothing left to make up for.
+  | not_needed(order_index: Size)  // It's a sound replacement, with nothing left to make up for.
 
 pub data Line { verdict: Verdict, payable: Cents, disputed: Cents }
 

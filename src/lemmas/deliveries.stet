@@ -17,24 +17,24 @@ pub spec fn uses_up(delivery: Delivery, offered: Int) -> Bool {
 }
 
 // The only change is that some of the order's unused replacements now count for it.
-spec fn uses_only_offers(before: [Line], after: [Line], order: Int) -> Bool {
+spec fn uses_only_offers(before: [Line], after: [Line], order_index: Int) -> Bool {
   after.size == before.size and every index, line in before {
     after[index] == line
       or (line.verdict is :not_needed(named)
-        and named == order
+        and named == order_index
         and after[index].verdict is :makes_good(missed, _)
-        and missed == order)
+        and missed == order_index)
   }
 }
 
-spec fn has_same_totals(before: [Line], after: [Line], order: Int) -> Bool {
-  count_filled(after, order) == count_filled(before, order)
-    and audience_made_up(after, order) == audience_made_up(before, order)
-    and paid_for_replacements(after, order) == paid_for_replacements(before, order)
+spec fn has_same_totals(before: [Line], after: [Line], order_index: Int) -> Bool {
+  count_filled(after, order_index) == count_filled(before, order_index)
+    and audience_made_up(after, order_index) == audience_made_up(before, order_index)
+    and paid_for_replacements(after, order_index) == paid_for_replacements(before, order_index)
 }
 
-proof fn leaves_others_alone(before: [Line], after: [Line], order: Int, other: Int) {
-  require uses_only_offers(before, after, order), other != order
+proof fn leaves_others_alone(before: [Line], after: [Line], order_index: Int, other: Int) {
+  require uses_only_offers(before, after, order_index), other != order_index
   claim has_same_totals(before, after, other)
 }
 

@@ -6,41 +6,44 @@ part of filling
 spec fn are_filled_by(lines: [Line], holders: [Size?], turns: [Turn]) -> Bool {
   holders.size <= lines.size and every index, line in lines {
     if holders.get(index) is some(some(rank)) {
-      rank < turns.size and line.verdict == :fills(turns[rank].order)
+      rank < turns.size and line.verdict == :fills(turns[rank].order_index)
     } else {
       line.verdict is not :fills(_)
     }
   }
 }
 
-spec fn has_unfilled_turn(holders: [Size?], turns: [Turn], order: Int) -> Bool {
+spec fn has_unfilled_turn(holders: [Size?], turns: [Turn], order_index: Int) -> Bool {
   any rank, turn in turns {
-    turn.order == order and not turn.waits and held(holders, rank) != turn.spots
+    turn.order_index == order_index and not turn.waits and held(holders, rank) != turn.spots
   }
 }
 
 // Counts the airings held by those of an order's turns that come before `end`.
-pub spec fn held_by_order(holders: [Size?], turns: [Turn], order: Int, end: Int) -> Int {
+pub spec fn held_by_order(holders: [Size?], turns: [Turn], order_index: Int, end: Int) -> Int {
   holders.count(
     holder => holder is some(rank)
       and rank < end
       and rank < turns.size
-      and turns[rank].order == order
+      and turns[rank].order_index == order_index
   )
 }
 
 // An order has at most its turns' spots, and has fewer only if one of them is unfilled.
-proof fn turns_add_up(holders: [Size?], turns: [Turn], order: Int, end: Int) {
+proof fn turns_add_up(holders: [Size?], turns: [Turn], order_index: Int, end: Int) {
   require 0 <= end <= turns.size
   require every rank, turn in turns { held(holders, rank) <= turn.spots }
 
-  spec count = held_by_order(holders, turns, order, end)
-  claim count <= all_spots(turns[..end], order)
-  claim count == all_spots(turns[..end], order)
-    or any rank, turn in turns { turn.order == order and held(holders, rank) != turn.spots }
-  claim count >= kept_spots(turns[..end], order) or has_unfilled_turn(holders, turns, order)
+  spec count = held_by_order(holders, turns, order_index, end)
+  claim count <= all_spots(turns[..end], order_index)
+  claim count == all_spots(turns[..end], order_index) or any rank, turn in turns {
+    turn.order_index == order_index and held(holders, rank) != turn.spots
+  }
 
-  if end > 0 { turns_add_up(holders, turns, order, end - 1) }
+  claim count >= kept_spots(turns[..end], order_index)
+    or has_unfilled_turn(holders, turns, order_index)
+
+  if end > 0 { turns_add_up(holders, turns, order_index, end - 1) }
 }
 
 // Each turn's demand is for its spots, and has every airing that could fill its order.
@@ -51,7 +54,7 @@ spec fn are_demands_of(
   release: Release,
 ) -> Bool {
   demands.size == turns.size and every rank, turn in turns {
-    station.orders.get(turn.order) is some(order)
+    station.orders.get(turn.order_index) is some(order)
       and demands[rank].spots == turn.spots
       and every index in 0..station.airings.size {
         if could_fill(index, order, station, release) {
@@ -79,31 +82,36 @@ proof fn unfilled_turn_cannot_gain(
     are_demands_of(demands, turns, station, release)
   require pairing_check.is_blocked(demands, holders, wanted_by), is_pairing(other, station, release)
   require 0 <= rank < turns.size, not turns[rank].waits, held(holders, rank) != turns[rank].spots
-  claim not serves_better(other, turns[rank].order, lines, station.orders, release)
+  claim not serves_better(other, turns[rank].order_index, lines, station.orders, release)
 
   filled = holders.map(holder => if holder is some(at) and turns.get(at) is some(turn) {
-    some(turn.order)
+    some(turn.order_index)
   } else {
     none
   })
 
-  is_rival =
-    range_list(0, station.orders.size).map(order => has_rival_turn(order, turns, wanted_by, rank))
-  prove every order in 0..station.orders.size { held(filled, order) == count_filled(lines, order) }
+  is_rival = range_list(0, station.orders.size)
+    .map(order_index => has_rival_turn(order_index, turns, wanted_by, rank))
+  prove every order_index in 0..station.orders.size {
+    held(filled, order_index) == count_filled(lines, order_index)
+  }
 
   // Whatever the other pairing gives to one of these orders, one of them has already.
   prove every index, taker in other {
-    if taker is some(order) and has_rival_turn(order, turns, wanted_by, rank) {
-      holders[index] is some(holder) and has_rival_turn(turns[holder].order, turns, wanted_by, rank)
+    if taker is some(order_index) and has_rival_turn(order_index, turns, wanted_by, rank) {
+      holders[index] is some(holder)
+        and has_rival_turn(turns[holder].order_index, turns, wanted_by, rank)
     }
   }
 
-  pairing_check.rivals_cannot_gain(other, filled, is_rival, turns[rank].order)
+  pairing_check.rivals_cannot_gain(other, filled, is_rival, turns[rank].order_index)
 }
 
-spec fn has_rival_turn(order: Int, turns: [Turn], wanted_by: [Size], rank: Int) -> Bool {
+spec fn has_rival_turn(order_index: Int, turns: [Turn], wanted_by: [Size], rank: Int) -> Bool {
   any rival, turn in turns {
-    turn.order == order and wanted_by.get(rival) is some(first) and max(rival, first) <= rank
+    turn.order_index == order_index
+      and wanted_by.get(rival) is some(first)
+      and max(rival, first) <= rank
   }
 }
 
@@ -120,9 +128,9 @@ proof fn best_turns_are_best_orders(
   require are_ranked(turns, station.orders, release),
     are_demands_of(demands, turns, station, release)
   require pairing_check.has_no_way_out(demands, holders)
-  require every order in 0..station.orders.size {
-    count_filled(lines, order) >= firm_spots(order, station, release)
-      or has_unfilled_turn(holders, turns, order)
+  require every order_index in 0..station.orders.size {
+    count_filled(lines, order_index) >= firm_spots(order_index, station, release)
+      or has_unfilled_turn(holders, turns, order_index)
   }
 
   claim none_is_needlessly_unfilled(lines, station, release)
@@ -134,7 +142,7 @@ proof fn best_turns_are_best_orders(
             and is_pairing(other, station, release)
             and not turn.waits
             and held(holders, rank) != turn.spots {
-          not serves_better(other, turn.order, lines, station.orders, release)
+          not serves_better(other, turn.order_index, lines, station.orders, release)
         }
       }
     }

@@ -3,9 +3,11 @@
 part of rooms
 
 // The spots that are no longer asked for, of an order's turns that come before `end`.
-spec fn spots_excused(fewer: [Demand], turns: [Turn], order: Int, end: Int) -> Int {
+spec fn spots_excused(fewer: [Demand], turns: [Turn], order_index: Int, end: Int) -> Int {
   range_list(0, end).sum(rank => {
-    if turns.get(rank) is some(turn) and turn.order == order and fewer.get(rank) is some(demand) {
+    if turns.get(rank) is some(turn)
+        and turn.order_index == order_index
+        and fewer.get(rank) is some(demand) {
       turn.spots - demand.spots
     } else {
       0
@@ -19,22 +21,22 @@ proof fn room_costs_no_spot(
   after: [Size?],
   fewer: [Demand],
   turns: [Turn],
-  order: Int,
+  order_index: Int,
 ) {
   require demands.size == turns.size,
     every rank, turn in turns { demands[rank].spots == turn.spots }
   require follows_turns(lines, turns, demands), after.size == lines.size
   require pairing_check.asks_less(fewer, demands)
   require pairing_check.is_allowed(fewer, after), pairing_check.has_no_way_out(fewer, after)
-  claim count_filled(lines, order)
-    <= held_by_order(after, turns, order, turns.size)
-      + spots_excused(fewer, turns, order, turns.size)
+  claim count_filled(lines, order_index)
+    <= held_by_order(after, turns, order_index, turns.size)
+      + spots_excused(fewer, turns, order_index, turns.size)
 
   prove every before: List<Size?> {
     if is_checked_pairing(before, lines, turns, demands) {
-      count_filled(lines, order)
-        <= held_by_order(after, turns, order, turns.size)
-          + spots_excused(fewer, turns, order, turns.size)
+      count_filled(lines, order_index)
+        <= held_by_order(after, turns, order_index, turns.size)
+          + spots_excused(fewer, turns, order_index, turns.size)
     }
   } by {
     prove every rank in 0..turns.size {
@@ -43,7 +45,7 @@ proof fn room_costs_no_spot(
       pairing_check.asking_less_costs_nothing(demands, before, fewer, after, rank)
     }
 
-    no_turn_loses(before, after, fewer, turns, order, turns.size)
+    no_turn_loses(before, after, fewer, turns, order_index, turns.size)
   }
 }
 
@@ -53,7 +55,7 @@ proof fn no_turn_loses(
   after: [Size?],
   fewer: [Demand],
   turns: [Turn],
-  order: Int,
+  order_index: Int,
   end: Int,
 ) {
   require 0 <= end <= turns.size == fewer.size
@@ -61,19 +63,21 @@ proof fn no_turn_loses(
     held(before, rank) <= held(after, rank) + turn.spots - fewer[rank].spots
   }
 
-  claim held_by_order(before, turns, order, end)
-    <= held_by_order(after, turns, order, end) + spots_excused(fewer, turns, order, end)
+  claim held_by_order(before, turns, order_index, end)
+    <= held_by_order(after, turns, order_index, end) + spots_excused(fewer, turns, order_index, end)
 
   if end > 0 {
-    no_turn_loses(before, after, fewer, turns, order, end - 1)
-    one_more_turn(before, turns, order, end - 1)  // Both sides gain the same turn,
-    one_more_turn(after, turns, order, end - 1)   // which loses only spots that it was excused.
+    no_turn_loses(before, after, fewer, turns, order_index, end - 1)
+    one_more_turn(before, turns, order_index, end - 1)  // Both sides gain the same turn,
+
+    // which loses only spots that it was excused.
+    one_more_turn(after, turns, order_index, end - 1)
   }
 }
 
-proof fn one_more_turn(holders: [Size?], turns: [Turn], order: Int, end: Int) {
+proof fn one_more_turn(holders: [Size?], turns: [Turn], order_index: Int, end: Int) {
   require 0 <= end < turns.size
-  claim held_by_order(holders, turns, order, end + 1)
-    == held_by_order(holders, turns, order, end)
-      + if turns[end].order == order { held(holders, end) } else { 0 }
+  claim held_by_order(holders, turns, order_index, end + 1)
+    == held_by_order(holders, turns, order_index, end)
+      + if turns[end].order_index == order_index { held(holders, end) } else { 0 }
 }

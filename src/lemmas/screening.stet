@@ -9,8 +9,8 @@ pub spec fn is_candidate(index: Int, order: Order, station: Station, lines: [Lin
     and is_as_ordered(airing, order, station)
 }
 
-pub spec fn is_offer(index: Int, order: Int, lines: [Line]) -> Bool {
-  lines.get(index) is some(line) and line.verdict is :not_needed(named) and named == order
+pub spec fn is_offer(index: Int, order_index: Int, lines: [Line]) -> Bool {
+  lines.get(index) is some(line) and line.verdict is :not_needed(named) and named == order_index
 }
 
 pub spec fn unused_audience(order_index: Int, station: Station, lines: [Line]) -> Int {
@@ -35,19 +35,20 @@ pub spec fn is_screened(lines: [Line], station: Station, release: Release) -> Bo
 }
 
 // No replacement has been used yet for this order or a later one.
-pub spec fn is_unsettled_from(order: Int, lines: [Line]) -> Bool {
+pub spec fn is_unsettled_from(order_index: Int, lines: [Line]) -> Bool {
   every line in lines {
-    if line.verdict is :makes_good(missed, _) { missed < order }
+    if line.verdict is :makes_good(missed, _) { missed < order_index }
   }
 }
 
 // No sound replacement can be refused, so until its order is made good, each is still on offer.
-pub proof fn offers_are_sound(lines: [Line], order: Int, station: Station, release: Release) {
+pub proof fn offers_are_sound(lines: [Line], order_index: Int, station: Station, release: Release) {
   require are_justified(lines, station, release), is_in_time_order(station.airings)
-  require is_unsettled_from(order, lines)
-  claim unused_audience(order, station, lines) == offered_audience(order, station, release)
+  require is_unsettled_from(order_index, lines)
+  claim unused_audience(order_index, station, lines)
+    == offered_audience(order_index, station, release)
 
   prove every index in 0..lines.size {
-    is_offer(index, order, lines) == could_make_good(index, order, station, release)
+    is_offer(index, order_index, lines) == could_make_good(index, order_index, station, release)
   }
 }
