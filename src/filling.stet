@@ -13,6 +13,7 @@ import ./priority { Turn, all_spots, are_ranked, kept_spots, turns_of }
 import ./screening { candidates_for, is_candidate, is_screened, is_unsettled_from }
 import ./statement { Line, split_bill }
 
+// What each turn asks of the pairing.
 pub fn demands_of(turns: [Turn], station: Station, lines: [Line]) -> List<Demand> {
   turns.map(turn => {
     order = station.orders[turn.order_index]
@@ -24,6 +25,7 @@ pub fn demands_of(turns: [Turn], station: Station, lines: [Line]) -> List<Demand
   })
 }
 
+// Changes the line of each screened airing that the pairing gives to an order.
 pub fn fill_orders(station: Station, release: Release, edit lines: List<Line>) {
   require lines.size == station.airings.size
   proved require every line in lines { not earns_something(line) }
@@ -38,6 +40,7 @@ pub fn fill_orders(station: Station, release: Release, edit lines: List<Line>) {
 
   claim if are_justified(old lines, station, release) { are_justified(lines, station, release) }
 
+  // An order gives way to a more flexible one only for spots that are covered and weren't billed.
   claim if is_screened(old lines, station, release) {
     every index, order in station.orders {
       count_filled(lines, index) >= firm_spots(index, station, release)

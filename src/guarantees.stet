@@ -3,8 +3,8 @@
 import ./broadcast { DayStart, Window, whole_day }
 import ./campaign { Airing, Order, Release, Station }
 import ./pairing_check { held }
-import ./replacements { can_replace, is_grounded, pays_for }
-import ./screening { has_fault, is_in_date, is_in_time_order, is_spaced }
+import ./replacements { can_replace, is_grounded, is_too_early, pays_for }
+import ./screening { has_fault, is_in_date, is_in_time_order, is_spaced, real_time }
 import ./statement { Delivery, Line }
 
 // The time is between the window's opening and its close on one of its days.
@@ -124,6 +124,33 @@ pub spec fn are_justified(lines: [Line], station: Station, release: Release) -> 
 
 pub spec fn earns_something(line: Line) -> Bool {
   line.payable > 0 or line.verdict is :fills(_) | :makes_good(_, _)
+}
+
+pub spec fn expired_earn_nothing(lines: [Line], station: Station, release: Release) -> Bool {
+  lines.size == station.airings.size and every index, airing in station.airings {
+    is_in_date(airing, station.day_starts, release) or not earns_something(lines[index])
+  }
+}
+
+// Any two airings that earn are at least the minimum spacing apart.
+pub spec fn earners_are_spaced(lines: [Line], station: Station) -> Bool {
+  lines.size == station.airings.size and every later in 0..station.airings.size {
+    every earlier in 0..later {
+      if earns_something(lines[earlier]) and earns_something(lines[later]) {
+        real_time(station.airings[later]) - real_time(station.airings[earlier]) >= station.spacing
+      }
+    }
+  }
+}
+
+// No airing of any kind counts toward an order that was still more than 28 days off.
+pub spec fn none_counts_too_early(lines: [Line], station: Station) -> Bool {
+  lines.size == station.airings.size and every index, line in lines {
+    if line.verdict is :fills(order_index) | :makes_good(order_index, _) {
+      station.orders.get(order_index) is some(order)
+        and not is_too_early(station.airings[index], order, station.day_starts)
+    }
+  }
 }
 
 // The claims' own measure of a window. It mustn't call Window.airtime, which the ranking uses, or a
@@ -283,7 +310,8 @@ pub spec fn serves_better(
   }
 }
 
-// Each order has its firm spots, or else no pairing serves it better.
+// Each order has its firm spots, or else no pairing serves it better. So it doesn't give way to a
+// more flexible order, even at one remove, by losing an airing to an order that had another choice.
 pub spec fn none_is_needlessly_unfilled(lines: [Line], station: Station, release: Release) -> Bool {
   every other: List<Size?> {
     every order_index in 0..station.orders.size {
