@@ -7,8 +7,8 @@ const example_trailers: [u8] = embed "../example/trailers.csv"
 const example_orders: [u8] = embed "../example/orders.csv"
 const kaaa: [u8] = embed "../example/logs/kaaa.csv"
 const wbbb: [u8] = embed "../example/logs/wbbb.csv"
-const example_report: [u8] = embed "../example/report.txt"
-const example_progress: [u8] = embed "../example/progress.txt"
+pub const example_report: [u8] = embed "../example/report.txt"
+pub const example_progress: [u8] = embed "../example/progress.txt"
 
 pub const stations_header = "station,day_starts,spacing_minutes"
 pub const trailers_header = "trailer,last_valid_day"
@@ -52,6 +52,20 @@ pub fn Files.run_exactly(self, command_line: Str) -> CommandResult {
   result else panic("the command wasn't run")
 }
 
+// KAAA alone, with some prime spots at 2,500.00, some anytime spots at 400.00 and these airings.
+pub fn prime_and_anytime(prime: Int, anytime: Int, airings: List<Text>) -> Files {
+  Files {
+    stations: [stations_header, "KAAA,06:00,15"],
+    trailers: [trailers_header, "final,2027-03-12", "teaser,2027-03-07"],
+    orders: [
+      orders_header,
+      "KAAA,prime,2027-03-08,2027-03-08,20:00,23:00,30,,{prime},2500.00,120000",
+      "KAAA,anytime,2027-03-08,2027-03-11,06:00,06:00,30,,{anytime},400.00,20000",
+    ],
+    log: [log_header] + airings,
+  }
+}
+
 fn with_example(scene: fn()) {
   files: [(Str, [u8])] = [
     ("film/stations.csv", example_stations),
@@ -64,13 +78,6 @@ fn with_example(scene: fn()) {
 }
 
 fn spots(arguments: Str) -> CommandResult { run_command("--opening 2027-03-12 film {arguments}") }
-
-test "the example's report, whichever log comes first" with scenarios {
-  logs = each("kaaa.csv wbbb.csv", "wbbb.csv kaaa.csv")
-  with_example(() => {
-    expect spots(logs) == CommandResult { stdout: example_report.utf8_lossy() }
-  })
-}
 
 test "the example's progress in mid-campaign" with scenarios {
   with_example(() => {
@@ -120,71 +127,6 @@ test "--first-show moves the deadline for replacements" with scenarios {
   })
 }
 
-test "a station with no airings is paid nothing, and owes everything" with scenarios {
-  with_example(() => {
-    write_file("empty.csv", log_header)
-    printed = spots("empty.csv").stdout
-    expect printed.contains("Total      0.00     0.00      0.00        325,000\n")
-    expect printed.contains("Credits to request\nNone.\n")
-  })
-}
-
-test "each credit has its reason" with scenarios {
-  (rows, reason) = each(
-    ("KAAA,1,2027-03-08,12:00,30,other,1,,", `trailer "other" isn't one of ours`),
-    ("KAAA,1,2027-03-08,12:00,60,final,1,,", `no order for 60 seconds of "final" at that time`),
-    (
-      "KAAA,1,2027-03-09,23:00,15,teaser,1,,\nKAAA,2,2027-03-09,24:00,15,teaser,1,,",
-      "2027-03-10 00:00    1.00  the orders that it fits are filled",
-    ),
-    ("KAAA,1,2027-03-09,12:00,30,final,1,news,9", "replaces an order that we didn't place"),
-    ("KAAA,1,2027-03-09,12:00,15,final,1,prime,9", "replacement isn't the ordered length"),
-    ("KAAA,1,2027-03-09,12:00,30,teaser,1,prime,9", "replacement isn't an ordered trailer"),
-    ("KAAA,1,2027-03-09,12:00,30,final,1,prime,", "replacement has no audience"),
-    (
-      "KAAA,1,2027-03-08,20:00,30,final,1,,\nKAAA,2,2027-03-09,12:00,30,final,1,prime,9",
-      "prime has nothing left to make up",
-    ),
-  )
-  with_example(() => {
-    write_file("log.csv", "{log_header}\n{rows}")
-    expect spots("log.csv").stdout.contains("{reason}\n\nReplacement spots")
-  })
-}
-
-test "the report lists a credit of one cent, and a debt of one viewer" with scenarios {
-  log = [
-    "KAAA,K1,2027-03-09,12:00,30,final,400.01,,",
-    "KAAA,K2,2027-03-10,12:00,30,final,2500.01,prime,119999",
-    "KAAA,K3,2027-03-10,12:14:59,30,final,7.00,,",
-  ]
-  decision = "makes up 119,999 of 120,000 viewers, but billed above the rate of 2,500.00"
-  expected = """
-    Bills
-    Station    Billed   Payable  Disputed  Audience owed
-    KAAA     2,907.02  2,899.97      7.05              1
-    Total    2,907.02  2,899.97      7.05              1
-
-    Credits to request
-    Station  Airing  Aired                Credit  Reason
-    KAAA     K1      2027-03-09 12:00       0.01  fills anytime, but billed above the rate of 400.00
-    KAAA     K2      2027-03-10 12:00       0.04  {decision}
-    KAAA     K3      2027-03-10 12:14:59    7.00  too soon after airing K2
-
-    Replacement spots
-    Station  Airing  Order   Payable  Decision
-    KAAA     K2      prime  2,499.97  {decision}
-
-    Audience still owed before 2027-03-12 19:00
-    Station  Order  Spots aired  Made up  Owed
-    KAAA     prime       0 of 1  119,999     1
-
-    """
-  with_example(() => {
-    expect prime_and_anytime(1, 1, log) == CommandResult { stdout: expected }
-  })
-}
-
 test "bad input names its file, and prints no report" with scenarios {
   with_example(() => {
     expect run_command("--opening 2027-03-12 lost/ kaaa.csv") == CommandResult {
@@ -225,32 +167,6 @@ test "the command line needs an opening date and a log" with scenarios {
   })
 }
 
-test "--csv pairs every airing with its order" with scenarios {
-  with_example(() => {
-    expect spots("--csv kaaa.csv wbbb.csv").stdout.lines() == [
-      "station,airing,aired,order,billed,payable,disputed,decision",
-      "KAAA,K1,2027-03-08 20:40,prime,2500.00,2500.00,0.00,fills prime",
-      "KAAA,K2,2027-03-08 20:50,,400.00,0.00,400.00,too soon after airing K1",
-      "KAAA,K3,2027-03-10 01:30,late,300.00,300.00,0.00,fills late",
-      `KAAA,K4,2027-03-10 14:00,,400.00,0.00,400.00,"trailer ""teaser"" had expired"`,
-      `KAAA,K5,2027-03-11 09:15,anytime,450.00,400.00,50.00,`
-        + `"fills anytime, but billed above the rate of 400.00"`,
-      "WBBB,W1,2027-03-08 18:20,news,1000.00,1000.00,0.00,fills news",
-      `WBBB,W2,2027-03-11 12:10,news,1000.00,600.00,400.00,"makes up 30,000 of 50,000 viewers"`,
-      `WBBB,W3,2027-03-11 21:05,news,1000.00,1000.00,0.00,"makes up 50,000 of 50,000 viewers"`,
-      "WBBB,W4,2027-03-12 22:00,,1000.00,0.00,1000.00,replacement wasn't before the opening",
-    ]
-  })
-}
-
-test "a log can't put a formula in the sheet or an escape code in the report" with scenarios {
-  with_example(() => {
-    write_file("log.csv", "{log_header}\nKAAA,=1+1,2027-03-08,12:00,30,\u{1b}[2J,1,,")
-    expect spots("--csv log.csv").stdout.contains("'=1+1")
-    expect not spots("log.csv").stdout.contains("\u{1b}")
-  })
-}
-
 test "spacing is measured in real minutes when the clocks change" with scenarios {
   (first, second, is_too_close) = each(
     ("01:55,no", "03:05,yes", true),
@@ -267,129 +183,6 @@ test "spacing is measured in real minutes when the clocks change" with scenarios
     decision = if is_too_close { "too soon after airing 1" } else { "fills anytime" }
     expect spots("--csv log.csv").stdout.ends_with(",{decision}\n")
   })
-}
-
-// Runs on KAAA's log, with some prime spots at 2,500.00 and some anytime spots at 400.00.
-fn prime_and_anytime(prime: Int, anytime: Int, log: [Str], options: Str = "") -> CommandResult {
-  write_file("film/stations.csv", "station,day_starts,spacing_minutes\nKAAA,06:00,15")
-  write_file("film/trailers.csv", "trailer,last_valid_day\nfinal,2027-03-12\nteaser,2027-03-07")
-  order_rows = [
-    "station,order,first_day,last_day,from,to,seconds,trailers,spots,rate,audience",
-    "KAAA,prime,2027-03-08,2027-03-08,20:00,23:00,30,,{prime},2500.00,120000",
-    "KAAA,anytime,2027-03-08,2027-03-11,06:00,06:00,30,,{anytime},400.00,20000",
-  ]
-  write_file("film/orders.csv", order_rows.join("\n"))
-  write_file("log.csv", "{log_header}\n{log.join("\n")}")
-  spots("log.csv {options}")
-}
-
-test "a prime spot that aired as ordered is paid as prime, despite a replacement" with scenarios {
-  log = [
-    "KAAA,K1,2027-03-08,20:30,30,final,2500.00,,",
-    "KAAA,K2,2027-03-10,20:30,30,final,0.00,prime,120000",
-  ]
-  expected = """
-    Bills
-    Station    Billed   Payable  Disputed  Audience owed
-    KAAA     2,500.00  2,500.00      0.00         20,000
-    Total    2,500.00  2,500.00      0.00         20,000
-
-    Credits to request
-    None.
-
-    Replacement spots
-    Station  Airing  Order  Payable  Decision
-    KAAA     K2      prime     0.00  prime has nothing left to make up
-
-    Audience still owed before 2027-03-12 19:00
-    Station  Order    Spots aired  Made up    Owed
-    KAAA     anytime       0 of 1        0  20,000
-
-    """
-  with_example(() => {
-    expect prime_and_anytime(1, 1, log) == CommandResult { stdout: expected }
-  })
-}
-
-fn expect_sheet(prime: Int, anytime: Int, log: [Str], sheet: [Str]) {
-  header = "station,airing,aired,order,billed,payable,disputed,decision"
-  with_example(() => {
-    expect prime_and_anytime(prime, anytime, log, "--csv")
-      == CommandResult { stdout: "{header}\n{sheet.join("\n")}\n" }
-  })
-}
-
-test "an airing billed as anytime goes to anytime if a replacement covers prime" with scenarios {
-  log = [
-    "KAAA,K1,2027-03-08,20:30,30,final,400.00,,",
-    "KAAA,K2,2027-03-10,20:30,30,final,2500.00,prime,120000",
-  ]
-  sheet = [
-    "KAAA,K1,2027-03-08 20:30,anytime,400.00,400.00,0.00,fills anytime",
-    `KAAA,K2,2027-03-10 20:30,prime,2500.00,2500.00,0.00,"makes up 120,000 of 120,000 viewers"`,
-  ]
-  expect_sheet(1, 1, log, sheet)
-}
-
-test "an airing billed above prime's rate stays with prime" with scenarios {
-  log = [
-    "KAAA,K1,2027-03-08,20:30,30,final,2600.00,,",
-    "KAAA,K2,2027-03-10,20:30,30,final,2500.00,prime,120000",
-  ]
-  sheet = [
-    `KAAA,K1,2027-03-08 20:30,prime,2600.00,2500.00,100.00,`
-      + `"fills prime, but billed above the rate of 2,500.00"`,
-    "KAAA,K2,2027-03-10 20:30,,2500.00,0.00,2500.00,prime has nothing left to make up",
-  ]
-  expect_sheet(1, 1, log, sheet)
-}
-
-test "of two covered prime spots, only the one that wasn't billed gives way" with scenarios {
-  log = [
-    "KAAA,K1,2027-03-08,20:30,30,final,400.00,,",
-    "KAAA,K2,2027-03-08,21:30,30,final,2500.00,,",
-    "KAAA,K3,2027-03-10,20:30,30,final,2500.00,prime,120000",
-    "KAAA,K4,2027-03-11,20:30,30,final,0.00,prime,120000",
-  ]
-  sheet = [
-    "KAAA,K1,2027-03-08 20:30,anytime,400.00,400.00,0.00,fills anytime",
-    "KAAA,K2,2027-03-08 21:30,prime,2500.00,2500.00,0.00,fills prime",
-    `KAAA,K3,2027-03-10 20:30,prime,2500.00,2500.00,0.00,"makes up 120,000 of 120,000 viewers"`,
-    "KAAA,K4,2027-03-11 20:30,,0.00,0.00,0.00,prime has nothing left to make up",
-  ]
-  expect_sheet(2, 2, log, sheet)
-}
-
-test "an airing that's too soon or expired is no sign that prime aired" with scenarios {
-  log = [
-    "KAAA,K1,2027-03-08,20:30,30,final,400.00,,",
-    "KAAA,K2,2027-03-08,20:35,30,final,2500.00,,",
-    "KAAA,K3,2027-03-08,21:30,30,teaser,2500.00,,",
-    "KAAA,K4,2027-03-08,22:30,30,final,2500.00,prime,120000",
-  ]
-  sheet = [
-    "KAAA,K1,2027-03-08 20:30,anytime,400.00,400.00,0.00,fills anytime",
-    "KAAA,K2,2027-03-08 20:35,,2500.00,0.00,2500.00,too soon after airing K1",
-    `KAAA,K3,2027-03-08 21:30,,2500.00,0.00,2500.00,"trailer ""teaser"" had expired"`,
-    `KAAA,K4,2027-03-08 22:30,prime,2500.00,2500.00,0.00,"makes up 120,000 of 120,000 viewers"`,
-  ]
-  expect_sheet(1, 1, log, sheet)
-}
-
-test "small replacements that add up don't displace a prime spot that aired" with scenarios {
-  log = [
-    "KAAA,K1,2027-03-08,20:30,30,final,2500.00,,",
-    "KAAA,K2,2027-03-09,11:00,30,final,400.00,,",
-    "KAAA,K3,2027-03-10,12:00,30,final,0.00,prime,70000",
-    "KAAA,K4,2027-03-11,12:00,30,final,0.00,prime,50000",
-  ]
-  sheet = [
-    "KAAA,K1,2027-03-08 20:30,prime,2500.00,2500.00,0.00,fills prime",
-    "KAAA,K2,2027-03-09 11:00,anytime,400.00,400.00,0.00,fills anytime",
-    "KAAA,K3,2027-03-10 12:00,,0.00,0.00,0.00,prime has nothing left to make up",
-    "KAAA,K4,2027-03-11 12:00,,0.00,0.00,0.00,prime has nothing left to make up",
-  ]
-  expect_sheet(1, 2, log, sheet)
 }
 
 fn write_rows(name: Str, rows: [Str]) { write_file(name, rows.join("\n")) }
@@ -1040,47 +833,6 @@ test "a station that airs both replacements that we ask for owes nothing" with s
       "KAAA,K2,2027-03-09,12:00,30,final,0.00,prime,50000",
       "KAAA,K3,2027-03-11,12:00,30,final,0.00,prime,100000",
       "KAAA,K4,2027-03-11,13:00,30,final,0.00,early,20000",
-    ],
-    expected,
-  )
-}
-
-test "a spot that's covered in full comes after an equally strict one only" with scenarios {
-  expected = """
-    station,airing,aired,order,billed,payable,disputed,decision
-    KAAA,A1,2027-03-08 20:40,prime,1000.00,1000.00,0.00,fills prime
-    KAAA,A2,2027-03-09 12:00,,0.00,0.00,0.00,prime has nothing left to make up
-    KAAA,A3,2027-03-09 13:00,early,0.00,0.00,0.00,"makes up 20,000 of 20,000 viewers"
-    WBBB,B1,2027-03-08 20:40,early,1000.00,1000.00,0.00,fills early
-    WBBB,B2,2027-03-09 12:00,prime,0.00,0.00,0.00,"makes up 50,000 of 100,000 viewers"
-    WBBB,B3,2027-03-09 13:00,,0.00,0.00,0.00,early has nothing left to make up
-    WCCC,C1,2027-03-08 20:40,early,1000.00,1000.00,0.00,fills early
-    WCCC,C2,2027-03-09 12:00,prime,0.00,0.00,0.00,"makes up 50,000 of 100,000 viewers"
-    WCCC,C3,2027-03-09 13:00,,0.00,0.00,0.00,early has nothing left to make up
-
-    """
-  expect_report(
-    "--csv",
-    [stations_header, "KAAA,06:00,15", "WBBB,06:00,15", "WCCC,06:00,15"],
-    ["final,2027-03-14"],
-    [
-      "KAAA,prime,2027-03-08,2027-03-08,20:00,23:00,30,,1,1000.00,100000",
-      "KAAA,early,2027-03-08,2027-03-08,18:00,21:00,30,,1,1000.00,20000",
-      "WBBB,prime,2027-03-08,2027-03-08,20:00,23:00,30,,1,1000.00,100000",
-      "WBBB,early,2027-03-08,2027-03-08,18:00,21:00,30,,1,1000.00,20000",
-      "WCCC,prime,2027-03-08,2027-03-08,20:00,23:00,30,,1,1000.00,100000",
-      "WCCC,early,2027-03-08,2027-03-08,19:00,21:00,30,,1,1000.00,20000",
-    ],
-    [
-      "KAAA,A1,2027-03-08,20:40,30,final,1000.00,,",
-      "KAAA,A2,2027-03-09,12:00,30,final,0.00,prime,50000",
-      "KAAA,A3,2027-03-09,13:00,30,final,0.00,early,20000",
-      "WBBB,B1,2027-03-08,20:40,30,final,1000.00,,",
-      "WBBB,B2,2027-03-09,12:00,30,final,0.00,prime,50000",
-      "WBBB,B3,2027-03-09,13:00,30,final,0.00,early,19999",
-      "WCCC,C1,2027-03-08,20:40,30,final,1000.00,,",
-      "WCCC,C2,2027-03-09,12:00,30,final,0.00,prime,50000",
-      "WCCC,C3,2027-03-09,13:00,30,final,0.00,early,20000",
     ],
     expected,
   )
