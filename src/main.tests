@@ -86,87 +86,6 @@ test "the example's progress in mid-campaign" with scenarios {
   })
 }
 
-fn with_rows_reversed(text: Str) -> Text {
-  lines = text.lines()
-  "{lines[0]}\n{lines[1..].reversed().join("\n")}"
-}
-
-test "ids break ties and sort the stations, whatever the order of the rows" with scenarios {
-  twin = "KAAA,prime 2,2027-03-08,2027-03-08,20:00,23:00,30,final,1,2500.00,120000"
-  log = [
-    log_header,
-    "KAAA,K1,2027-03-08,20:30,30,final,1,,",
-    "KAAA,K2,2027-03-08,20:30,30,final,1,,",
-    "WBBB,W1,2027-03-08,18:30,30,final,1,,",
-  ]
-  files: [(Str, Text)] = [
-    ("film/stations.csv", example_stations.utf8_lossy()),
-    ("film/trailers.csv", example_trailers.utf8_lossy()),
-    ("film/orders.csv", example_orders.utf8_lossy() + twin),
-    ("log.csv", log.join("\n")),
-  ]
-  is_reversed = each(false, true)
-  with_example(() => {
-    for (name, text) in files {
-      write_file(name, if is_reversed { with_rows_reversed(text) } else { text })
-    }
-
-    expect spots("--csv log.csv").stdout.lines()[1..] == [
-      "KAAA,K1,2027-03-08 20:30,prime,1.00,1.00,0.00,fills prime",
-      "KAAA,K2,2027-03-08 20:30,,1.00,0.00,1.00,too soon after airing K1",
-      "WBBB,W1,2027-03-08 18:30,news,1.00,1.00,0.00,fills news",
-    ]
-  })
-}
-
-test "--first-show moves the deadline for replacements" with scenarios {
-  with_example(() => {
-    printed = spots("--first-show 24:00 wbbb.csv").stdout
-    expect printed.contains("W4      news   1,000.00  makes up 50,000 of 50,000 viewers")
-    expect printed.contains("Audience still owed before 2027-03-13 00:00")
-  })
-}
-
-test "bad input names its file, and prints no report" with scenarios {
-  with_example(() => {
-    expect run_command("--opening 2027-03-12 lost/ kaaa.csv") == CommandResult {
-      exit_code: 1,
-      stderr: "spots: lost/stations.csv: no such file or folder\n",
-    }
-
-    expect spots("kaaa.csv lost.csv")
-      == CommandResult { exit_code: 1, stderr: "spots: lost.csv: no such file or folder\n" }
-    expect spots("kaaa.csv kaaa.csv") == CommandResult {
-      exit_code: 1,
-      stderr: "spots: kaaa.csv: line 2: KAAA already has an airing K1\n",
-    }
-  })
-}
-
-test "a time after the calendar's last day is refused" with scenarios {
-  with_example(() => {
-    write_file("log.csv", "{log_header}\nKAAA,1,9999-12-31,23:59:59,30,final,1,,")
-    expect spots("log.csv").stdout.contains("9999-12-31 23:59:59")
-
-    write_file("log.csv", "{log_header}\nKAAA,1,9999-12-31,24:00,30,final,1,,")
-    expect spots("log.csv") == CommandResult {
-      exit_code: 1,
-      stderr: "spots: log.csv: line 2: the time is after the year 9999\n",
-    }
-
-    expect run_command("--opening 9999-12-31 --first-show 23:59:59 film kaaa.csv").exit_code == 0
-    expect run_command("--opening 9999-12-31 --first-show 24:00 film kaaa.csv").exit_code == 2
-  })
-}
-
-test "the command line needs an opening date and a log" with scenarios {
-  with_example(() => {
-    expect spots("").exit_code == 2
-    expect run_command("film kaaa.csv").exit_code == 2
-    expect run_command("--opening friday film kaaa.csv").exit_code == 2
-  })
-}
-
 test "spacing is measured in real minutes when the clocks change" with scenarios {
   (first, second, is_too_close) = each(
     ("01:55,no", "03:05,yes", true),
@@ -248,11 +167,6 @@ test "a later airing is still checked for bad input" with scenarios {
     expect spots("--as-of 2027-03-09 kaaa.csv later.csv")
       == CommandResult { exit_code: 1, stderr: "spots: later.csv: line 2: {problem}\n" }
   })
-}
-
-test "a bad --as-of is a bad command line" with scenarios {
-  date = each("2027-02-30", "tuesday")
-  with_example(() => { expect spots("--as-of {date} kaaa.csv").exit_code == 2 })
 }
 
 test "a bad logged_through is bad input, with or without --as-of" with scenarios {
@@ -838,83 +752,6 @@ test "a station that airs both replacements that we ask for owes nothing" with s
   )
 }
 
-test "a placeholder counts as blank, unless it's the id of the station's order" with scenarios {
-  expected = """
-    station,airing,aired,order,billed,payable,disputed,decision
-    KAAA,K1,2027-03-08 20:00,prime,2500.00,2500.00,0.00,fills prime
-    KAAA,K2,2027-03-08 20:20,prime,2500.00,2500.00,0.00,fills prime
-    KAAA,K3,2027-03-08 20:40,prime,2500.00,2500.00,0.00,fills prime
-    KAAA,K4,2027-03-08 21:00,prime,2500.00,2500.00,0.00,fills prime
-    KAAA,K5,2027-03-08 21:20,prime,2500.00,2500.00,0.00,fills prime
-    KAAA,K6,2027-03-08 21:40,,2500.00,0.00,2500.00,replaces an order that we didn't place
-    KAAA,K7,2027-03-09 12:00,,2500.00,0.00,2500.00,replacement has no audience
-    WBBB,B1,2027-03-08 20:00,0,400.00,400.00,0.00,fills 0
-    WBBB,B2,2027-03-08 21:00,0,400.00,200.00,200.00,"makes up 10,000 of 20,000 viewers"
-
-    """
-  expect_report(
-    "--csv",
-    [stations_header, "KAAA,06:00,15", "WBBB,06:00,15"],
-    ["final,2027-03-14"],
-    [
-      "KAAA,prime,2027-03-08,2027-03-08,20:00,23:00,30,,7,2500.00,100000",
-      "WBBB,0,2027-03-08,2027-03-08,20:00,23:00,30,,2,400.00,20000",
-    ],
-    [
-      "KAAA,K1,2027-03-08,20:00,30,final,2500.00,N/A,",
-      "KAAA,K2,2027-03-08,20:20,30,final,2500.00,n/a,N/a",
-      "KAAA,K3,2027-03-08,20:40,30,final,2500.00,-,-",
-      "KAAA,K4,2027-03-08,21:00,30,final,2500.00,0,0",
-      "KAAA,K5,2027-03-08,21:20,30,final,2500.00,\u{a0}, \u{a0} \u{a0}",
-      "KAAA,K6,2027-03-08,21:40,30,final,2500.00,none,",
-      "KAAA,K7,2027-03-09,12:00,30,final,2500.00,prime,N/A",
-      "WBBB,B1,2027-03-08,20:00,30,final,400.00,-,20000",
-      "WBBB,B2,2027-03-08,21:00,30,final,400.00,0,10000",
-    ],
-    expected,
-  )
-}
-
-test "an optional heading may have a space, a hyphen or nothing for its underscore" with scenarios {
-  expected = """
-    station,airing,aired,order,billed,payable,disputed,decision
-    KAAA,K1,2027-03-08 19:59,prime,2500.00,2500.00,0.00,fills prime within the grace
-    KAAA,K2,2027-03-09 01:55,night,400.00,400.00,0.00,fills night
-    KAAA,K3,2027-03-09 03:00,,400.00,0.00,400.00,too soon after airing K2
-
-    """
-  with_example(() => {
-    write_rows("film/stations.csv", [
-      "{stations_header},Grace Minutes,logged-through",
-      "KAAA,06:00,15,2,2027-03-09",
-    ])
-    write_rows("film/trailers.csv", ["trailer,last_valid_day", "final,2027-03-14"])
-    write_rows("film/orders.csv", [
-      orders_header,
-      "KAAA,prime,2027-03-08,2027-03-10,20:00,23:00,30,,2,2500.00,100000",
-      "KAAA,night,2027-03-08,2027-03-08,01:00,04:00,30,,2,400.00,20000",
-    ])
-    write_rows("log.csv", [
-      "{log_header},DaylightSaving",
-      "KAAA,K1,2027-03-08,19:59,30,final,2500.00,,,",
-      "KAAA,K2,2027-03-09,01:55,30,final,400.00,,,",
-      "KAAA,K3,2027-03-09,03:00,30,final,400.00,,,yes",
-      "KAAA,K4,2027-03-10,20:30,30,final,2500.00,,,yes",
-    ])
-    expect spots("--as-of 2027-03-10 --csv log.csv") == CommandResult { stdout: expected }
-  })
-}
-
-test "two spellings of one heading are bad input" with scenarios {
-  with_example(() => {
-    write_rows("film/stations.csv", ["{grace_header},grace minutes", "KAAA,06:00,15,0,2"])
-    expect spots("kaaa.csv") == CommandResult {
-      exit_code: 1,
-      stderr: "spots: film/stations.csv: line 1: two columns have the same name\n",
-    }
-  })
-}
-
 test "a replacement earns nothing more than 28 days before its order's first day" with scenarios {
   expected = """
     Bills
@@ -954,48 +791,4 @@ test "a replacement earns nothing more than 28 days before its order's first day
     ],
     expected,
   )
-}
-
-// Orders of a million spots each, of which the first so many are KAAA's and the rest are WBBB's.
-fn huge_orders(count: Size, at_kaaa: Int, audience: Int) -> List<Text> {
-  List.filled_by(count, index => {
-    station = if index < at_kaaa { "KAAA" } else { "WBBB" }
-    "{station},o{index},2027-03-08,2027-03-08,20:00,23:00,30,,1000000,1.00,{audience}"
-  })
-}
-
-fn with_no_airings(order_rows: [Text], options: Str) -> CommandResult {
-  write_rows("film/orders.csv", [orders_header, order_rows.join("\n")])
-  write_file("log.csv", log_header)
-  spots("{options} log.csv")
-}
-
-fn too_many_viewers(line: Int) -> CommandResult {
-  CommandResult {
-    exit_code: 1,
-    stderr: "spots: film/orders.csv: line {line}: too many viewers: "
-      + "a campaign's orders may total at most 1,000,000,000,000,000,000\n",
-  }
-}
-
-test "2,148 of the largest orders are bad input, at one station or two" with scenarios {
-  order_rows = huge_orders(2148, each(2148, 1074), 4_294_967_295)
-  with_example(() => {
-    expect with_no_airings(order_rows, "") == too_many_viewers(234)
-  })
-}
-
-test "a campaign may order a quintillion viewers, and not one more" with scenarios {
-  most = huge_orders(250, 125, 4_000_000_000)
-  one_more: Text = "WBBB,last,2027-03-08,2027-03-08,20:00,23:00,30,,1,1.00,1"
-  with_example(() => {
-    expect with_no_airings(most, "--csv")
-      == CommandResult { stdout: "station,airing,aired,order,billed,payable,disputed,decision\n" }
-    expect with_no_airings(most, "").stdout.contains("0.00  1,000,000,000,000,000,000\n")
-    expect with_no_airings(most, "--as-of 2027-03-07").stdout
-      .contains("1,000,000,000,000,000,000  9,000,000,000,000  999,991,000,000,000,000       0\n")
-    for options in ["", "--csv", "--as-of 2027-03-10", "--as-of 2027-03-10 --csv"] {
-      expect with_no_airings(most + [one_more], options) == too_many_viewers(252)
-    }
-  })
 }

@@ -3,6 +3,23 @@
 import server/scenarios { CommandResult }
 import ../main { Files, log_header, orders_header, stations_header, trailers_header }
 
+test "the command line needs an opening date and a log" with scenarios {
+  expect Files {}.run("").exit_code == 2
+  expect Files {}.run_exactly("film kaaa.csv").exit_code == 2
+  expect Files {}.run_exactly("--opening friday film kaaa.csv").exit_code == 2
+}
+
+test "a bad --as-of is a bad command line" with scenarios {
+  date = each("2027-02-30", "tuesday")
+  expect Files {}.run("--as-of {date} kaaa.csv").exit_code == 2
+}
+
+test "--first-show moves the deadline for replacements" with scenarios {
+  printed = Files {}.run("--first-show 24:00 wbbb.csv").stdout
+  expect printed.contains("W4      news   1,000.00  makes up 50,000 of 50,000 viewers")
+  expect printed.contains("Audience still owed before 2027-03-13 00:00")
+}
+
 test "--first-show 24:01 is just after midnight on opening night" with scenarios {
   files = Files {
     stations: [stations_header, "KAAA,06:00,1"],
