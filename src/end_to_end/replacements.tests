@@ -48,3 +48,45 @@ test "replacements are used from the highest billed down, and earn their share" 
     """
   expect files.run("log.csv") == CommandResult { stdout: expected }
 }
+
+test "a replacement earns nothing more than 28 days before its order's first day" with scenarios {
+  files = Files {
+    stations: [stations_header, "KAAA,06:00,15"],
+    trailers: [trailers_header, "final,2027-03-14"],
+    orders: [orders_header, "KAAA,prime,2027-03-08,2027-03-08,20:00,23:00,30,,2,2500.00,100000"],
+    log: [
+      log_header,
+      "KAAA,K1,2026-03-12,20:30,30,final,2500.00,prime,100000",
+      "KAAA,K2,2026-03-12,20:35,30,final,0.00,prime,100000",
+      "KAAA,K3,2027-02-07,12:00,15,final,0.00,prime,100000",
+      "KAAA,K4,2027-02-08,05:45,30,final,2500.00,prime,100000",
+      "KAAA,K5,2027-02-08,06:00,30,final,2500.00,prime,100000",
+    ],
+  }
+
+  expected = """
+    Bills
+    Station    Billed   Payable  Disputed  Audience owed
+    KAAA     7,500.00  2,500.00  5,000.00        100,000
+    Total    7,500.00  2,500.00  5,000.00        100,000
+
+    Credits to request
+    Station  Airing  Aired               Credit  Reason
+    KAAA     K1      2026-03-12 20:30  2,500.00  replacement aired too early
+    KAAA     K4      2027-02-08 05:45  2,500.00  replacement aired too early
+
+    Replacement spots
+    Station  Airing  Order   Payable  Decision
+    KAAA     K1      prime      0.00  replacement aired too early
+    KAAA     K2      prime      0.00  too soon after airing K1
+    KAAA     K3      prime      0.00  replacement aired too early
+    KAAA     K4      prime      0.00  replacement aired too early
+    KAAA     K5      prime  2,500.00  makes up 100,000 of 100,000 viewers
+
+    Audience still owed before 2027-03-12 19:00
+    Station  Order  Spots aired  Made up     Owed
+    KAAA     prime       0 of 2  100,000  100,000
+
+    """
+  expect files.run("log.csv") == CommandResult { stdout: expected }
+}

@@ -35,3 +35,22 @@ test "a trailer's name must match exactly, and another film's row counts for spa
     """
   expect files.run("--csv log.csv") == CommandResult { stdout: expected }
 }
+
+test "spacing is measured in real minutes when the clocks change" with scenarios {
+  (first, second, is_too_close) = each(
+    ("01:55,no", "03:05,yes", true),
+    ("01:55,yes", "01:05,no", true),
+    ("01:30,yes", "01:30,no", false),
+  )
+
+  files = Files {
+    log: [
+      log_header.replace("time,", "time,daylight_saving,"),
+      "KAAA,1,2027-03-10,{first},30,final,1,,",
+      "KAAA,2,2027-03-10,{second},30,final,1,,",
+    ],
+  }
+
+  decision = if is_too_close { "too soon after airing 1" } else { "fills anytime" }
+  expect files.run("--csv log.csv").stdout.ends_with(",{decision}\n")
+}
