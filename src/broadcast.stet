@@ -64,6 +64,9 @@ pub fn day_of(at: LocalTime, day_starts: DayStart) -> Int {
   (at - day_starts).floor_div(whole_day)
 }
 
+// When a broadcast day ends, which is when the next one starts.
+pub fn end_of(day: Int, day_starts: DayStart) -> Int { (day + 1) * whole_day + day_starts }
+
 // The same hours on each of a run of broadcast days. `from` and `to` are seconds after the day's
 // start, and `to` itself is outside the window.
 pub data Window { first_day: DayNumber, last_day: DayNumber, from: Int, to: Int }

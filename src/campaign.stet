@@ -79,6 +79,9 @@ pub data Release {
   last_valid_days: Map<Text, DayNumber>,  // By trailer version.
 }
 
+pub fn Release.trailers(self) -> List<Text> { @last_valid_days.keys() }
+pub fn Release.has_trailer(self, name: Str) -> Bool { @last_valid_days.has(name) }
+
 pub fn Order.fits(self, airing: Airing, station: Station) -> Bool {
   claim result == guarantees.is_as_ordered(airing, self, station)
 

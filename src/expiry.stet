@@ -1,7 +1,37 @@
-// When trailers expire.
+// When trailers expire. A trailer is valid until its last valid broadcast day ends. Other code asks
+// this module, while the claims have their own terms in guarantees.stet and screening.stet.
 
+import time { DayNumber }
 import ./campaign { Order, Release }
 import ./guarantees { is_valid_on, valid_days }
+
+// A trailer that isn't ours is never valid.
+pub fn is_valid(trailer: Str, day: Int, release: Release) -> Bool {
+  claim result == is_valid_on(trailer, day, release)
+
+  release.last_valid_days.get(trailer) is some(last_day) and day <= last_day
+}
+
+// The last day on which any of these trailers is valid. It's none if none of them is ours.
+pub fn last_valid_day(trailers: [Text], release: Release) -> DayNumber? {
+  claim every day: Int {
+    (result is some(last_day) and day <= last_day)
+      == any trailer in trailers { is_valid_on(trailer, day, release) }
+  }
+
+  var latest: DayNumber? = none
+  for index, trailer in trailers {
+    invariant every day: Int {
+      (latest is some(last_day) and day <= last_day)
+        == any seen in trailers[..index] { is_valid_on(seen, day, release) }
+    }
+
+    own = release.last_valid_days.get(trailer) else continue
+    latest = max(latest else own, own)
+  }
+
+  latest
+}
 
 // How many of an order's days have a valid trailer. Trailers only expire, so these are its first.
 pub fn usable_days(order: Order, release: Release) -> Size {
@@ -9,20 +39,8 @@ pub fn usable_days(order: Order, release: Release) -> Size {
     == valid_days(order.trailers, order.window.first_day, order.window.last_day + 1, release)
 
   window = order.window
-  var days = 0
-  for index, trailer in order.trailers {
-    invariant 0 <= days <= window.last_day + 1 - window.first_day
-
-    // The days counted so far are just those on which a trailer seen so far is valid.
-    invariant every day in window.first_day..=window.last_day {
-      (day < window.first_day + days)
-        == any seen in order.trailers[..index] { is_valid_on(seen, day, release) }
-    }
-
-    last_day = release.last_valid_days.get(trailer) else continue
-    days = max(days, min(last_day, window.last_day) - window.first_day + 1)
-  }
-
+  last_day: Int = last_valid_day(order.trailers, release) else window.first_day - 1
+  days = max(min(last_day, window.last_day) + 1 - window.first_day, 0)
   proof count_valid_days(order.trailers, window.first_day, window.last_day + 1, days, release)
   days
 }

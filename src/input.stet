@@ -76,9 +76,7 @@ TrailerRow is csv.Csv
 
 pub fn Campaign.add_trailers(edit self, text: Str) {
   each_row<TrailerRow>(text, row => {
-    if @release.last_valid_days.has(row.trailer) {
-      fail mistake("trailer {row.trailer} is listed twice")
-    }
+    if @release.has_trailer(row.trailer) { fail mistake("trailer {row.trailer} is listed twice") }
 
     @release.last_valid_days[row.trailer] = row.last_valid_day.day_number()
   })
@@ -140,14 +138,12 @@ fn Campaign.add_order(edit self, row: OrderRow) {
 
 // Reads a cell such as "teaser|final". A blank one stands for every trailer.
 fn read_trailers(cell: Str, release: Release) -> List<Text> {
-  if cell.is_empty() { return release.last_valid_days.keys() }
+  if cell.is_empty() { return release.trailers() }
 
   var trailers = List<Text>()
   for part in cell.split('|') {
     name = part.trim()
-    if not release.last_valid_days.has(name) {
-      fail mistake("trailer \"{name}\" isn't in trailers.csv")
-    }
+    if not release.has_trailer(name) { fail mistake("trailer \"{name}\" isn't in trailers.csv") }
 
     trailers.push_unique(name)
   }

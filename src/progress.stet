@@ -77,8 +77,7 @@ fn room(order: Order, station: Station, logged: DayNumber, release: Release) -> 
 
   window = order.window
   (opens, closes) = (window.from - station.grace, window.to + station.grace)
-  last_valid_day =
-    order.trailers.filter_map(trailer => release.last_valid_days.get(trailer)).max() else return 0
+  last_valid_day = expiry.last_valid_day(order.trailers, release) else return 0
   proof expiry.count_valid_days(
     order.trailers,
     window.first_day,

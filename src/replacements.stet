@@ -3,6 +3,7 @@
 import time { DayNumber }
 import ./broadcast { DayStart, LocalTime, whole_day }
 import ./campaign { Airing, Audience, Cents, Order, Release }
+import ./expiry
 import ./screening { is_in_date, is_valid_at }
 
 pub type Objection = after_opening | too_early | wrong_length | wrong_trailer | no_audience
@@ -70,15 +71,16 @@ pub fn find_objection(
   if airing.at >= release.opening { return :after_opening }
   if order.window.first_day - day > max_days_early { return :too_early }
   if airing.seconds != order.seconds { return :wrong_length }
-
-  // Once all the ordered trailers have expired, only another version can make up for them.
-  could_run_as_ordered = order.trailers.any(trailer => {
-    release.last_valid_days.get(trailer) is some(last_day) and day <= last_day
-  })
-
-  if could_run_as_ordered and not order.trailers.has(airing.trailer) { return :wrong_trailer }
+  if not order.trailers.has(airing.trailer) and needs_ordered_trailer(order, day, release) {
+    return :wrong_trailer
+  }
 
   if airing.audience == 0 { :no_audience } else { none }
+}
+
+// Once all the ordered trailers have expired, only another version can make up for them.
+fn needs_ordered_trailer(order: Order, day: Int, release: Release) -> Bool {
+  order.trailers.any(trailer => expiry.is_valid(trailer, day, release))
 }
 
 // The trailer to ask a station for, and the time by which it has to have started.
@@ -111,14 +113,21 @@ pub fn request(order: Order, as_of: DayNumber, day_starts: DayStart, release: Re
     }
   }
 
-  if (as_of + 1) * whole_day + day_starts >= release.opening { return none }
+  if broadcast.end_of(as_of, day_starts) >= release.opening { return none }
 
-  valid = release.last_valid_days.entry_list().filter(entry => entry.value > as_of)
-  ordered = valid.filter(entry => order.trailers.has(entry.key))
-  usable = if ordered.is_empty() { valid } else { ordered }
-  longest = try usable.min_by(entry => (-entry.value, entry.key))
-  expires = (longest.value + 1) * whole_day + day_starts
-  Request { trailer: longest.key, before: min(release.opening, expires) }
+  allowed = if needs_ordered_trailer(order, as_of + 1, release) {
+    order.trailers
+  } else {
+    release.trailers()
+  }
+
+  last_day = try expiry.last_valid_day(allowed, release)
+  if last_day <= as_of { return none }
+
+  // Of those that stay valid longest, it's the first by name.
+  trailer = allowed.filter(each => expiry.is_valid(each, last_day, release)).min()
+    else panic("one of them is valid on that day")
+  Request { trailer, before: min(release.opening, broadcast.end_of(last_day, day_starts)) }
 }
 
 // The missed audience that a replacement makes up, and what it's paid.

@@ -5,6 +5,7 @@ part lemmas/screening
 
 import ./broadcast { DayStart, day_of, whole_day }
 import ./campaign { Airing, Order, Release, Station }
+import ./expiry
 import ./guarantees { are_justified, could_fill, could_make_good, is_as_ordered, offered_audience }
 import ./replacements
 import ./statement { Line, Verdict, split_bill }
@@ -74,8 +75,10 @@ pub fn find_fault(station: Station, index: Size, release: Release) -> Fault? {
   }
 
   airing = station.airings[index]
-  last_day = release.last_valid_days.get(airing.trailer) else return :unknown_trailer
-  if day_of(airing.at, station.day_starts) > last_day { return :expired }
+  if not expiry.is_valid(airing.trailer, day_of(airing.at, station.day_starts), release) {
+    return if release.has_trailer(airing.trailer) { :expired } else { :unknown_trailer }
+  }
+
   if index == 0 { return none }
 
   // A gap of nothing is one spot that was logged twice, even where there's no minimum.

@@ -27,9 +27,9 @@ pub fn flexibility(order: Order, release: Release) -> Flexibility {
   window = order.window
   Flexibility {
     usable_airtime: expiry.usable_days(order, release) * (window.to - window.from),
-    usable_trailers: order.trailers.count(trailer => {
-      release.last_valid_days.get(trailer) is some(last_day) and last_day >= window.first_day
-    }),
+    usable_trailers: order.trailers.count(
+      trailer => expiry.is_valid(trailer, window.first_day, release)
+    ),
     ordered_airtime: window.airtime(),
     ordered_trailers: order.trailers.size,
   }
