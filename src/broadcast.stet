@@ -94,22 +94,32 @@ pub fn Window.new(
   Window { first_day: first, last_day: last, from: opens, to: closes }
 }
 
-pub fn Window.has(self, at: LocalTime, day_starts: DayStart) -> Bool {
-  @first_day <= day_of(at, day_starts) <= @last_day
-    and @from <= (at - day_starts).floor_mod(whole_day) < @to
+// From `start` up to `end`, on the station's clock.
+pub data Span { start: Int, end: Int }
+
+pub fn Span.seconds(self) -> Int { @end - @start }
+
+// The window's hours on a broadcast day, widened at both ends by the grace.
+pub fn Window.hours_on(self, day: Int, day_starts: DayStart, grace: Grace = 0) -> Span {
+  starts = day * whole_day + day_starts
+  Span { start: starts + @from - grace, end: starts + @to + grace }
 }
 
-// The time is in one of the window's days, once its hours are widened at both ends by the grace.
-pub fn Window.has_with_grace(self, at: LocalTime, day_starts: DayStart, grace: Grace) -> Bool {
+// The latest broadcast day whose hours have opened by this time, even if it isn't the window's.
+pub fn Window.latest_day_opened(self, at: Int, day_starts: DayStart, grace: Grace) -> Int {
+  (at - @hours_on(0, day_starts, grace).start).floor_div(whole_day)
+}
+
+pub fn Window.has(self, at: LocalTime, day_starts: DayStart, grace: Grace = 0) -> Bool {
   // Of the days that have opened, the latest is the last to close.
-  day = min((at + grace - day_starts - @from).floor_div(whole_day), @last_day)
-  day >= @first_day and at < day * whole_day + day_starts + @to + grace
+  day = min(@latest_day_opened(at, day_starts, grace), @last_day)
+  day >= @first_day and at < @hours_on(day, day_starts, grace).end
 }
 
 pub fn Window.first_opens(self, day_starts: DayStart) -> Int {
   claim never panics
 
-  @first_day * whole_day + day_starts + @from
+  @hours_on(@first_day, day_starts).start
 }
 
 // How many seconds the window is open in all.

@@ -88,6 +88,6 @@ pub fn Order.fits(self, airing: Airing, station: Station) -> Bool {
   // The exact rate is the only sign that a spot outside the hours was meant for this order.
   grace = if airing.billed == @rate { station.grace } else { 0 }
   airing.seconds == @seconds
-    and @window.has_with_grace(airing.at, station.day_starts, grace)
+    and @window.has(airing.at, station.day_starts, grace)
     and @trailers.has(airing.trailer)
 }

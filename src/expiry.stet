@@ -45,6 +45,12 @@ pub fn usable_days(order: Order, release: Release) -> Size {
   days
 }
 
+// How many of an order's usable days come after the last one that's logged.
+pub fn days_left(order: Order, logged: DayNumber, release: Release) -> Size {
+  days_gone = max(logged + 1 - order.window.first_day, 0)
+  max(usable_days(order, release) - days_gone, 0)
+}
+
 // The days on which one of the trailers is valid are the first so many from `start`.
 pub proof fn count_valid_days(trailers: [Text], start: Int, end: Int, days: Int, release: Release) {
   require start <= end, days >= 0

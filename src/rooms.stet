@@ -1,8 +1,11 @@
-// Works out how many spots each order could still get in mid-campaign.
+// Works out each order's room in mid-campaign, and how many spots it would get with that.
 
 part lemmas/rooms
 
-import ./campaign { Release, Station }
+import time { DayNumber }
+import ./broadcast { Span, Window, end_of, whole_day }
+import ./campaign { Order, Release, Station }
+import ./expiry
 import ./filling { demands_of, follows_turns, held_by_order, is_checked_pairing }
 import ./guarantees { count_filled }
 import ./pairing { Demand }
@@ -11,6 +14,72 @@ import ./priority { Turn, all_spots, turns_of }
 import ./screening { screen_all }
 import ./settlement { settle }
 import ./statement { Line }
+
+// The most airings that could still fit an order, if the clocks don't change.
+pub fn room(order: Order, station: Station, logged: DayNumber, release: Release) -> Size {
+  // With no grace, every day that's left has the same room.
+  claim if station.grace == 0 {
+    each_day = (order.window.to - order.window.from).ceil_div(max(station.spacing, 1))
+    result == each_day * expiry.days_left(order, logged, release)
+  }
+
+  (window, day_starts, grace) = (order.window, station.day_starts, station.grace)
+  last_valid_day = expiry.last_valid_day(order.trailers, release) else return 0
+  spec days_left = max(min(last_valid_day, window.last_day) - max(logged, window.first_day - 1), 0)
+  prove expiry.days_left(order, logged, release) == days_left by {
+    expiry.count_valid_days(
+      order.trailers,
+      window.first_day,
+      window.last_day + 1,
+      max(last_valid_day + 1 - window.first_day, 0),
+      release,
+    )
+  }
+
+  // The time that's left runs from the log's end to the expiry, at most. The grace may cross into
+  // another day, so either of those can cut a day's hours short.
+  first_hours = window.hours_on(window.first_day, day_starts, grace)
+  last_hours = window.hours_on(window.last_day, day_starts, grace)
+  left = Span {
+    start: max(first_hours.start, end_of(logged, day_starts)),
+    end: min(last_hours.end, end_of(last_valid_day, day_starts)),
+  }
+
+  if left.seconds() <= 0 { return 0 }
+
+  // Hours that meet the next day's are one stretch, which is counted 24 hours at a time.
+  if first_hours.seconds() >= whole_day {
+    return left.seconds() / whole_day * spots_in(whole_day, station)
+      + spots_in(left.seconds() % whole_day, station)
+  }
+
+  // Otherwise each day has its own room, and only the first and the last may be cut short.
+  first_day = window.latest_day_opened(left.start, day_starts, grace)
+  last_day = window.latest_day_opened(left.end - 1, day_starts, grace)
+  on_first = room_on(first_day, window, left, station)
+  if first_day == last_day { return on_first }
+
+  on_last = room_on(last_day, window, left, station)
+  on_others = spots_in(first_hours.seconds(), station)
+
+  // With no grace, none is cut short, though the first may be the logged day and have no room.
+  prove if grace == 0 {
+    on_last == on_others
+      and on_first == Int(first_day > logged) * on_others
+      and days_left == last_day - first_day + Int(first_day > logged)
+  }
+
+  on_first + (last_day - first_day - 1) * on_others + on_last
+}
+
+// How many spots can start in the part of one day's hours that's in the time left.
+fn room_on(day: Int, window: Window, left: Span, station: Station) -> Size {
+  hours = window.hours_on(day, station.day_starts, station.grace)
+  spots_in(max(min(hours.end, left.end) - max(hours.start, left.start), 0), station)
+}
+
+// A spacing of 0 counts as one second, since no two spots may start at once.
+fn spots_in(seconds: Size, station: Station) -> Size { seconds.ceil_div(max(station.spacing, 1)) }
 
 // How many spots each order would get if it also had as many later airings as its room, which fit
 // it alone. Only real airings decide which spots wait, so the turns are the same as in `settle`.
