@@ -1,4 +1,4 @@
-// Reads a campaign's CSV files. A mistake in one stops the run, since it could change a bill.
+// What a campaign's files must hold. A mistake in one stops the run, since it could change a bill.
 
 import csv
 import time { Date }
@@ -6,9 +6,8 @@ import ./broadcast { ClockTime, DayStart, LocalTime, Window }
 import ./campaign {
   Airing, Audience, Order, OrderedAudience, Release, SpotCount, Station, max_viewers,
 }
+import ./csv_file { InputError, RawRow, each_row, find_cells, mistake }
 import ./guarantees { ordered_viewers }
-
-pub data InputError { message: Text }
 
 // Add the stations and trailers first, then the orders, and then the logs.
 pub type Campaign {
@@ -53,22 +52,20 @@ data StationRow {
 
 StationRow is csv.Csv
 
+const optional_station_columns: [Str] = ["grace_minutes", "logged_through"]
+
 pub fn Campaign.add_stations(edit self, text: Str) {
-  each_row<StationRow>(text, row => {
-    if @stations.has(row.station) { fail mistake("station {row.station} is listed twice") }
-    day_starts =
-      DayStart.of(row.day_starts.seconds) else fail mistake("day_starts must be before 24:00")
-    spacing = Int(row.spacing_minutes) * broadcast.minute
-    grace = (row.grace_minutes else 0) * broadcast.minute
-    logged_through = row.logged_through.map(date => date.day_number())
-    @stations[row.station] = Station {
-      name: row.station,
-      day_starts,
-      spacing,
-      grace,
-      logged_through,
-    }
-  })
+  each_row<StationRow>(text, row => @add_station(row), optional_station_columns)
+}
+
+fn Campaign.add_station(edit self, row: StationRow) {
+  if @stations.has(row.station) { fail mistake("station {row.station} is listed twice") }
+  day_starts =
+    DayStart.of(row.day_starts.seconds) else fail mistake("day_starts must be before 24:00")
+  spacing = Int(row.spacing_minutes) * broadcast.minute
+  grace = (row.grace_minutes else 0) * broadcast.minute
+  logged_through = row.logged_through.map(date => date.day_number())
+  @stations[row.station] = Station { name: row.station, day_starts, spacing, grace, logged_through }
 }
 
 data TrailerRow { trailer: Name, last_valid_day: Date }
@@ -166,46 +163,12 @@ data LogRow {
 
 LogRow is csv.Csv
 
+const optional_log_columns: [Str] = ["daylight_saving"]
+
 pub fn Campaign.add_log(edit self, text: Str) {
-  cleared = @clear_placeholders(text) catch e { fail malformed(e) }
-  each_row<LogRow>(cleared, row => @add_airing(row))
+  blanks = find_cells(text, ["replaces", "audience"], (row, column) => @means_blank(row, column))
+  each_row<LogRow>(text, row => @add_airing(row), optional_log_columns, blanks)
 }
-
-// What some stations write in place of a blank.
-fn is_placeholder(cell: Str) -> Bool {
-  cell is "-" | "0"
-    or cell.equals_no_case_ascii("N/A")
-    or (not cell.is_empty() and cell.chars.all(c => c is ' ' | '\u{a0}'))
-}
-
-// Empties those cells before a log is decoded, so that nothing later can tell them from blanks.
-fn Campaign.clear_placeholders(self, text: Str) -> Text {
-  var reader = csv.reader(text, ',')
-  if not reader.next() { return text }
-
-  names = reader.row.map(heading => column_name(heading))
-  station = names.find("station") else return text
-  replaces = names.find("replaces") else return text
-  audience = names.find("audience") else return text
-  var changes = List<csv.Change>()
-  while reader.next() {
-    if reader.row.size != names.size { continue }  // It's refused when it's decoded.
-
-    id = trimmed(reader.row[replaces])
-    if is_placeholder(id) and not @order_ids.has((trimmed(reader.row[station]), id)) {
-      changes.push(:set(reader.row_number, replaces, ""))
-    }
-
-    if is_placeholder(trimmed(reader.row[audience])) {
-      changes.push(:set(reader.row_number, audience, ""))
-    }
-  }
-
-  with_changes(text, changes)
-}
-
-// A cell as the decoder's `trim_cells` leaves it.
-fn trimmed(cell: Str) -> Str { cell.trim_chars(ascii_set(" \t")) }
 
 fn Campaign.add_airing(edit self, row: LogRow) {
   if not @airing_ids.add((row.station, row.airing)) {
@@ -226,63 +189,20 @@ fn Campaign.add_airing(edit self, row: LogRow) {
   })
 }
 
-fn mistake(message: Str) -> InputError { InputError { message } }
+// A placeholder means a blank, unless it's a `replaces` that names one of the station's orders.
+fn Campaign.means_blank(self, row: RawRow, column: Str) -> Bool {
+  cell = row.get(column) else return false
+  is_placeholder(cell)
+    and not (column == "replaces"
+      and row.get("station") is some(name)
+      and @order_ids.has((name, cell)))
+}
+
+// What some stations write in place of a blank.
+fn is_placeholder(cell: Str) -> Bool {
+  cell is "-" | "0"
+    or cell.equals_no_case_ascii("N/A")
+    or (not cell.is_empty() and cell.chars.all(c => c is ' ' | '\u{a0}'))
+}
 
 fn unknown_station(name: Str) -> InputError { mistake("station \"{name}\" isn't in stations.csv") }
-
-fn malformed(e: csv.ParseError) -> InputError { mistake("line {e.line}: {e.kind.message()}") }
-
-const optional_columns: [Str] = ["daylight_saving", "grace_minutes", "logged_through"]
-
-// An optional column that we didn't recognize would go unnoticed, so those have more spellings.
-fn column_name(heading: Str) -> Text {
-  name = heading.trim().lower_ascii()
-  for column in optional_columns {
-    if [" ", "-", ""].any(joint => name == column.replace("_", joint)) { return column }
-  }
-
-  name
-}
-
-// The reader refuses any repeated heading, so this numbers those that we don't read.
-fn number_other_columns<Row: csv.Csv>(text: Str) -> Text {
-  var header = csv.reader(text, ',')
-  if not header.next() { return text }
-
-  var changes = List<csv.Change>()
-  for column, heading in header.row {
-    if csv.column_names<Row>().has(column_name(heading)) { continue }
-    changes.push(:set(header.row_number, column, "{column} {heading}"))
-  }
-
-  with_changes(text, changes)
-}
-
-fn with_changes(text: Str, changes: [csv.Change]) -> Text {
-  csv.with_changes(text, csv.Writer.for_programs(','), changes) catch csv.MissingRow(_) {
-    panic("the changed rows were just read")
-  }
-}
-
-fn each_row<Row: csv.Csv + Owned>(text: Str, handle: fn(Row) fails InputError) {
-  numbered = number_other_columns<Row>(text) catch e { fail malformed(e) }
-  var reader = csv.named_reader(numbered, ',') catch e { fail malformed(e) }
-  reader.rename_columns(column_name) catch e { fail malformed(e) }
-
-  // Without this, an empty file would pass for a log in which nothing aired.
-  for name in csv.column_names<Row>() {
-    if not reader.names.has(name) and not optional_columns.has(name) {
-      fail mistake("there's no column named {name}")
-    }
-  }
-
-  options = csv.RecordOptions { trim_cells: true, allow_missing: optional_columns }
-  while (reader.next() catch e { fail malformed(e) }) {
-    if reader.row.all(cell => cell.is_blank()) { continue }
-    row = reader.decode<Row>(options) catch e {
-      fail mistake("line {e.line}: {e.column}: {e.message}")
-    }
-
-    handle(row) catch e { fail mistake("line {reader.line}: {e.message}") }
-  }
-}

@@ -3,7 +3,8 @@ import io
 import system
 import time { Date }
 import ./broadcast { ClockTime, LocalTime, hour }
-import ./input { Campaign, InputError }
+import ./csv_file { InputError }
+import ./input { Campaign }
 import ./report { Account }
 import ./settlement
 
