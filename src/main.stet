@@ -1,11 +1,13 @@
 import cli
 import io
 import system
-import time { Date }
+import time { Date, DayNumber }
 import ./broadcast { ClockTime, LocalTime, hour }
+import ./campaign { Release }
 import ./csv_file { InputError }
 import ./input { Campaign }
-import ./report { Account }
+import ./progress
+import ./report { Account, MidCampaign }
 import ./settlement
 
 // Matches a film campaign's television orders with the stations' logs, and reports what to pay,
@@ -54,6 +56,12 @@ fn load(options: Options, opening: LocalTime) -> Campaign {
   campaign
 }
 
+fn assess(accounts: [Account], as_of: DayNumber, release: Release) -> MidCampaign {
+  stations =
+    accounts.map(account => progress.assess(account.station, account.statement, as_of, release))
+  MidCampaign { as_of, stations }
+}
+
 fn main() -> u8 {
   options = cli.read<Options>("spots") catch e { return cli.report(e) }
   opening = options.first_show.on(options.opening)
@@ -73,12 +81,9 @@ fn main() -> u8 {
 
   output = if options.csv {
     report.sheet(accounts)
-  } else if as_of is some(day) {
-    report.text(accounts, campaign.release)
-      + "\n"
-      + report.mid_campaign(accounts, day, campaign.release)
   } else {
-    report.text(accounts, campaign.release)
+    mid_campaign = as_of.map(day => assess(accounts, day, campaign.release))
+    report.text(accounts, campaign.release, mid_campaign)
   }
 
   io.write_stdout(output) catch e { return io.report(3, "spots: the report is incomplete: {e}") }

@@ -3,6 +3,7 @@
 import time { DayNumber }
 import ./campaign { Order, Release, Station }
 import ./expiry { days_left, usable_days }
+import ./replacements { Request }
 import ./rooms { room, spots_with_room }
 import ./screening
 import ./settlement
@@ -11,8 +12,14 @@ import ./statement { Statement }
 // What an order is owed, split by whether it could still air as ordered.
 pub data Outlook { missed: Int, to_come: Int }
 
-// There's an outlook for each of the station's orders.
-pub data Progress { logged_through: DayNumber, outlooks: List<Outlook>, behind: Int }
+pub data Progress {
+  station_name: Text,
+  logged_through: DayNumber,
+  owed: Int,
+  behind: Int,
+  outlooks: List<Outlook>,  // There's one for each of the station's orders,
+  requests: List<Request>,  // and one of these for each that has missed something.
+}
 
 pub fn Progress.missed(self) -> Int { @outlooks.sum(outlook => outlook.missed) }
 pub fn Progress.to_come(self) -> Int { @outlooks.sum(outlook => outlook.to_come) }
@@ -37,8 +44,8 @@ pub fn assess(
   }
 
   // A station is never behind by more than it owes.
-  spec owed = statement.deliveries.sum(delivery => delivery.owed)
-  claim if owed >= 0 { 0 <= result.behind <= owed }
+  claim result.owed == statement.deliveries.sum(delivery => delivery.owed)
+  claim if result.owed >= 0 { 0 <= result.behind <= result.owed }
 
   logged = station.last_logged_day(as_of)
   rooms = station.orders.map(order => room(order, station, logged, release))
@@ -50,18 +57,20 @@ pub fn assess(
     Outlook { missed: delivery.owed - to_come, to_come }
   })
 
-  // What isn't yet due comes off an order at a time, since its total may not fit where the debt
-  // does.
-  var behind = statement.audience_owed()
-  for order in station.orders {
-    behind = max(behind - not_yet_due(order, logged, release), 0)
+  var requests = List<Request>()
+  for index, order in station.orders {
+    missed = outlooks[index].missed
+    if missed == 0 { continue }
+    requests.push(replacements.request(order, missed, as_of, station.day_starts, release))
   }
 
-  Progress { logged_through: logged, outlooks, behind }
+  owed = statement.audience_owed()
+  behind = max(owed - station.orders.sum(order => not_yet_due(order, logged, release)), 0)
+  Progress { station_name: station.name, logged_through: logged, owed, behind, outlooks, requests }
 }
 
 // The share of an order's whole audience that falls on the days that it has left.
-fn not_yet_due(order: Order, logged: DayNumber, release: Release) -> Int {
+fn not_yet_due(order: Order, logged: DayNumber, release: Release) -> Size {
   left = days_left(order, logged, release)
   if left == 0 { return 0 }
 

@@ -1,7 +1,7 @@
 import time { Date }
 import ./broadcast { Window, hour, minute }
 import ./campaign { Airing }
-import ./report { Account }
+import ./replacements { Slot }
 import ./samples { airing, clock, release, window }
 
 fn day(in_march: Int) -> DayNumber { samples.march(in_march).day_number() }
@@ -139,10 +139,14 @@ fn assessed(station: Station, as_of: Int) -> Progress {
 
 test "an order misses what's beyond its room, less what's made up" {
   airings = [airing(8, "18:00"), Airing { ..airing(9, "12:00"), replaces: "news", audience: 4_000 }]
+  slot = Slot { trailer: "final", before: samples.at(12, "19:00") }
   expect assessed(hourly([Order { ..news(), spots: 5 }], airings), 9) == Progress {
+    station_name: "KAAA",
     logged_through: day(9),
-    outlooks: [Outlook { missed: 16_000, to_come: 20_000 }],
+    owed: 36_000,
     behind: 11_000,
+    outlooks: [Outlook { missed: 16_000, to_come: 20_000 }],
+    requests: [Request { order_id: "news", missed: 16_000, spots: 2, seconds: 30, slot }],
   }
 }
 
@@ -251,24 +255,21 @@ test "no later ordinary airings leave an order owed less than it has missed" (
   }
 }
 
-// A free replacement with a full spot's audience for each spot that the report asks for.
+// A free replacement with a full spot's audience for each spot that we ask for.
 fn asked_for(station: Station, as_of: Weekday) -> List<Airing> {
-  account = Account { station, statement: settlement.settle(station, release()) }
-  printed = report.mid_campaign([account], day(as_of), release())
-  rows = printed.cut_text("Air before\n").1 else return []
-
   var airings = List<Airing>(), at = samples.at(as_of + 1, "06:00")
-  for row in rows.lines() {
-    [_, id, _, spots, seconds, trailer, ..] = row.words().list() else panic("a short row")
-    order = station.orders.first_where(each => each.id == id) else panic("not an order")
-    for _ in 0..(spots.to_int() else panic("not a number")) {
+  for request in assessed(station, as_of).requests {
+    order =
+      station.orders.first_where(each => each.id == request.order_id) else panic("not an order")
+    slot = request.slot else panic("it's too late")
+    for _ in 0..request.spots {
       airings.push(Airing {
         id: "{at}",
         at,
-        seconds: seconds.to_int() else panic("not a number"),
-        trailer,
+        seconds: request.seconds,
+        trailer: slot.trailer,
         billed: 0,
-        replaces: id,
+        replaces: order.id,
         audience: order.audience,
       })
 

@@ -4,6 +4,7 @@ import time { DayNumber }
 import ./broadcast { DayStart, LocalTime, whole_day }
 import ./campaign { Airing, Audience, Cents, Order, Release }
 import ./expiry
+import ./guarantees { is_valid_on }
 import ./screening { is_in_date, is_valid_at }
 
 pub type Objection = after_opening | too_early | wrong_length | wrong_trailer | no_audience
@@ -83,11 +84,36 @@ fn needs_ordered_trailer(order: Order, day: Int, release: Release) -> Bool {
   order.trailers.any(trailer => expiry.is_valid(trailer, day, release))
 }
 
-// The trailer to ask a station for, and the time by which it has to have started.
-pub data Request { trailer: Text, before: LocalTime }
+// The replacements to ask for, to cover the audience that an order has missed.
+pub data Request {
+  order_id: Text,
+  missed: Int,
+  spots: Int,
+  seconds: Int,
+  slot: Slot?,  // It's none if it's too late.
+}
 
-// What to ask of a replacement that's to air after the as-of day. It's none if that's too late.
-pub fn request(order: Order, as_of: DayNumber, day_starts: DayStart, release: Release) -> Request? {
+// The trailer to ask a station for, and the time by which it has to have started.
+pub data Slot { trailer: Text, before: LocalTime }
+
+// What to ask of replacements that are to air after the as-of day.
+pub fn request(
+  order: Order,
+  missed: Int,
+  as_of: DayNumber,
+  day_starts: DayStart,
+  release: Release,
+) -> Request {
+  Request {
+    order_id: order.id,
+    missed,
+    spots: missed.ceil_div(order.audience),
+    seconds: order.seconds,
+    slot: find_slot(order, as_of, day_starts, release),
+  }
+}
+
+fn find_slot(order: Order, as_of: DayNumber, day_starts: DayStart, release: Release) -> Slot? {
   spec next_day = (as_of + 1) * whole_day + day_starts
 
   // It's too late only if the next day has no valid trailer, or doesn't start before the opening.
@@ -121,13 +147,20 @@ pub fn request(order: Order, as_of: DayNumber, day_starts: DayStart, release: Re
     release.trailers()
   }
 
+  // If any trailer is valid on the next day, an allowed one is.
+  prove every name, _ in release.last_valid_days {
+    if is_valid_on(name, as_of + 1, release) {
+      any each in allowed { is_valid_on(each, as_of + 1, release) }
+    }
+  }
+
   last_day = try expiry.last_valid_day(allowed, release)
   if last_day <= as_of { return none }
 
   // Of those that stay valid longest, it's the first by name.
   trailer = allowed.filter(each => expiry.is_valid(each, last_day, release)).min()
     else panic("one of them is valid on that day")
-  Request { trailer, before: min(release.opening, broadcast.end_of(last_day, day_starts)) }
+  Slot { trailer, before: min(release.opening, broadcast.end_of(last_day, day_starts)) }
 }
 
 // The missed audience that a replacement makes up, and what it's paid.

@@ -82,15 +82,15 @@ test "the largest figures don't overflow" {
 }
 
 // The trailer and the deadline to ask for, if "reviews" is valid through a given day.
-fn asked(trailers: [Text], as_of: Int, reviews_through: Int = 12) -> Request? {
+fn asked(trailers: [Text], as_of: Int, reviews_through: Int = 12) -> Slot? {
   var release = samples.release()
   release.last_valid_days["reviews"] = samples.march(reviews_through).day_number()
-  request(Order { ..prime(), trailers }, samples.march(as_of).day_number(), six_am, release)
+  request(Order { ..prime(), trailers }, 1, samples.march(as_of).day_number(), six_am, release).slot
 }
 
 test "we ask for an ordered trailer while one is valid, and only until it expires" {
-  expect asked(["teaser"], 8) == Request { trailer: "teaser", before: samples.at(10, "06:00") }
-  expect asked(["teaser"], 9) == Request { trailer: "final", before: samples.at(12, "19:00") }
+  expect asked(["teaser"], 8) == Slot { trailer: "teaser", before: samples.at(10, "06:00") }
+  expect asked(["teaser"], 9) == Slot { trailer: "final", before: samples.at(12, "19:00") }
 }
 
 test "we ask for the trailer that stays valid longest, and then the first by name" {
@@ -102,7 +102,7 @@ test "we ask for the trailer that stays valid longest, and then the first by nam
 test "it's too late to ask once every trailer has expired, or the film has opened" {
   var release = samples.release()
   release.last_valid_days["final"] = samples.march(10).day_number()
-  expect request(prime(), samples.march(10).day_number(), six_am, release) is none
+  expect request(prime(), 1, samples.march(10).day_number(), six_am, release).slot is none
   expect asked(["reviews"], 11, reviews_through: 20) is not none
   expect asked(["reviews"], 12, reviews_through: 20) is none
 }

@@ -11,13 +11,23 @@ import ./statement { Line, Statement }
 
 pub data Account { station: Station, statement: Statement }
 
-pub fn text(accounts: [Account], release: Release) -> Text {
-  [
+// How each station stands on the --as-of day.
+pub data MidCampaign { as_of: DayNumber, stations: List<Progress> }
+
+pub fn text(accounts: [Account], release: Release, mid_campaign: MidCampaign?) -> Text {
+  var sections: List<Text> = [
     totals(accounts),
     credits(accounts),
     replacement_spots(accounts),
     audience_owed(accounts, release),
-  ].join("\n")
+  ]
+
+  if mid_campaign is some(MidCampaign { as_of, stations }) {
+    sections.push(progress_so_far(stations, as_of))
+    sections.push(requests(stations))
+  }
+
+  sections.join("\n")
 }
 
 fn totals(accounts: [Account]) -> Text {
@@ -124,25 +134,12 @@ fn audience_owed(accounts: [Account], release: Release) -> Text {
   )
 }
 
-// The sections that follow the others in mid-campaign.
-pub fn mid_campaign(accounts: [Account], as_of: DayNumber, release: Release) -> Text {
-  assessed = accounts.map(account => {
-    progress.assess(account.station, account.statement, as_of, release)
+fn progress_so_far(stations: [Progress], as_of: DayNumber) -> Text {
+  var rows = stations.map(each => {
+    progress_row(each.station_name, "{Date.from_day_number(each.logged_through)}", [each])
   })
 
-  [progress_so_far(accounts, assessed, as_of), requests(accounts, assessed, as_of, release)].join(
-    "\n"
-  )
-}
-
-fn progress_so_far(accounts: [Account], assessed: [Progress], as_of: DayNumber) -> Text {
-  var rows = List<List<Text>>()
-  for index, account in accounts {
-    logged = "{Date.from_day_number(assessed[index].logged_through)}"
-    rows.push(progress_row(account.station.name, logged, [account], [assessed[index]]))
-  }
-
-  rows.push(progress_row("Total", "", accounts, assessed))
+  rows.push(progress_row("Total", "", stations))
   section(
     "Progress as of {Date.from_day_number(as_of)}",
     [
@@ -157,32 +154,29 @@ fn progress_so_far(accounts: [Account], assessed: [Progress], as_of: DayNumber) 
   )
 }
 
-fn progress_row(label: Str, logged: Str, accounts: [Account], assessed: [Progress]) -> List<Text> {
+fn progress_row(label: Str, logged: Str, stations: [Progress]) -> List<Text> {
   [
     label,
     logged,
-    accounts.sum(account => account.statement.audience_owed()).with_commas(),
-    assessed.sum(each => each.to_come()).with_commas(),
-    assessed.sum(each => each.missed()).with_commas(),
-    assessed.sum(each => each.behind).with_commas(),
+    stations.sum(each => each.owed).with_commas(),
+    stations.sum(each => each.to_come()).with_commas(),
+    stations.sum(each => each.missed()).with_commas(),
+    stations.sum(each => each.behind).with_commas(),
   ]
 }
 
-fn requests(accounts: [Account], assessed: [Progress], as_of: DayNumber, release: Release) -> Text {
+fn requests(stations: [Progress]) -> Text {
   var rows = List<List<Text>>()
-  for which, Account { station, .. } in accounts {
-    for index, order in station.orders {
-      missed = assessed[which].outlooks[index].missed
-      if missed == 0 { continue }
-      request = replacements.request(order, as_of, station.day_starts, release)
+  for each in stations {
+    for request in each.requests {
       rows.push([
-        station.name,
-        order.id,
-        missed.with_commas(),
-        "{missed.ceil_div(order.audience)}",
-        "{order.seconds}",
-        request?.trailer else "-",
-        if request is some(asked) { when(asked.before) } else { "too late" },
+        each.station_name,
+        request.order_id,
+        request.missed.with_commas(),
+        "{request.spots}",
+        "{request.seconds}",
+        request.slot?.trailer else "-",
+        if request.slot is some(slot) { when(slot.before) } else { "too late" },
       ])
     }
   }
