@@ -1,6 +1,7 @@
 // Settles small, crowded stations, and compares each statement with a model that tries every
 // pairing. The model works on the drawn numbers, and shares no code with the program.
 
+import ./draws { Evenings, GraceMinutes, OrderIndex, Trailer, Weekday }
 import ./rooms { spots_with_room }
 import ./samples
 import ./settlement
@@ -19,10 +20,7 @@ table Slot  | hour: Int {
   overnight | 25
 }
 
-type Trailer = teaser | final
 type Few = Int where 1 <= it <= 3
-type OrderIndex = Int where 0 <= it < 3
-type GraceMinutes = Int where 0 <= it <= 5
 
 // Minutes before a slot's hour begins if it's negative, and otherwise after that hour ends.
 type Drift = Int where -3 <= it <= 2
@@ -336,32 +334,19 @@ test "no pairing that fills the same spots pays more" (
 
 const versions: [Str] = ["teaser", "reviews", "final"]
 
-type Weekday = Int where 8 <= it <= 10
-type EveningHour = Int where 20 <= it <= 21
-
-data Terms {
-  days: (Weekday, Weekday),
-  hours: (EveningHour, EveningHour),
-  accepts: [Bool; 3],
-  rate: Few,
-}
+data Terms { evenings: Evenings, accepts: [Bool; 3], rate: Few }
 
 fn Terms.order(self, id: Str) -> Order {
-  (first, last) = (min(@days.0, @days.1), max(@days.0, @days.1))
-  (from, to) = (min(@hours.0, @hours.1), max(@hours.0, @hours.1) + 1)
-  Order {
-    ..samples.order(id, samples.window(first, last, "{from}:00", "{to}:00")),
-    trailers: [0, 1, 2].filter(index => @accepts[index]).map(index => "{versions[index]}"),
-    rate: @rate * 100,
-  }
+  trailers = [0, 1, 2].filter(index => @accepts[index]).map(index => "{versions[index]}")
+  @evenings.order(id, trailers, @rate * 100)
 }
 
 fn Terms.airings(self, last_valid_days: [Weekday]) -> List<Airing> {
   var airings = List<Airing>()
   for index, trailer in versions {
     if not @accepts[index] { continue }
-    for day in min(@days.0, @days.1)..=min(max(@days.0, @days.1), last_valid_days[index]) {
-      for hour in min(@hours.0, @hours.1)..=max(@hours.0, @hours.1) {
+    for day in @evenings.first_day()..=min(@evenings.last_day(), last_valid_days[index]) {
+      for hour in @evenings.from()..@evenings.to() {
         airings.push(Airing { ..samples.airing(day, "{hour}:00"), trailer })
       }
     }

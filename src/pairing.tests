@@ -1,4 +1,4 @@
-fn one_spot(candidates: [Size], rate: Cents = 100) -> Demand {
+pub fn one_spot(candidates: [Size], rate: Cents = 100) -> Demand {
   Demand { spots: 1, rate, candidates }
 }
 

@@ -1,4 +1,4 @@
-fn one_spot(candidates: [Size]) -> Demand { Demand { spots: 1, rate: 100, candidates } }
+import ./pairing { one_spot }
 
 test "the best pairing passes, even if it leaves a demand unfilled" {
   expect check([one_spot([0]), one_spot([0, 1]), one_spot([1])], [0, 1])

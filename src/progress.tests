@@ -1,6 +1,7 @@
 import time { Date }
 import ./broadcast { Window, hour, minute }
 import ./campaign { Airing }
+import ./draws { EveningHour, Evenings, GraceMinutes, OrderIndex, Trailer, Weekday }
 import ./replacements { Slot }
 import ./samples { airing, clock, release, window }
 
@@ -53,7 +54,6 @@ test "grace that overlaps another day's hours is counted once" {
 const edges: [Int] = [0, 60, 300, 3600, 86_100, 86_340, 86_400]
 
 type Edge = Int where 0 <= it < 6
-type GraceMinutes = Int where 0 <= it <= 5
 
 data EdgeOrder { days: (Weekday, Weekday), edges: (Edge, Edge), trailer: Trailer }
 
@@ -187,32 +187,15 @@ test "a station can be behind by as much as it can owe" {
 
 // The rest knows nothing of room. It airs the days that are left, and settles the station again.
 
-type Weekday = Int where 8 <= it <= 10
-type EveningHour = Int where 20 <= it <= 21
 type Few = Int where 1 <= it <= 4
-type OrderIndex = Int where 0 <= it < 3
-type Trailer = teaser | final
 
-data DrawnOrder {
-  days: (Weekday, Weekday),
-  hours: (EveningHour, EveningHour),
-  only: Trailer?,
-  spots: Few,
-  rate: Few,
-}
+data DrawnOrder { evenings: Evenings, only: Trailer?, spots: Few, rate: Few }
 
 data DrawnAiring { trailer: Trailer, billed: Few, replaces: OrderIndex?, audience: Few }
 
 fn DrawnOrder.order(self, id: Str) -> Order {
-  (first, last) = (min(@days.0, @days.1), max(@days.0, @days.1))
-  (from, to) = (min(@hours.0, @hours.1), max(@hours.0, @hours.1) + 1)
-  Order {
-    ..samples.order(id, window(first, last, "{from}:00", "{to}:00")),
-    trailers: if @only is some(trailer) { [trailer.name] } else { ["teaser", "final"] },
-    spots: @spots,
-    rate: @rate,
-    audience: 2,
-  }
+  trailers: List<Text> = if @only is some(trailer) { [trailer.name] } else { ["teaser", "final"] }
+  Order { ..@evenings.order(id, trailers, @rate), spots: @spots, audience: 2 }
 }
 
 // The log has three slots a day, at these times. Only logged ones may be replacements.

@@ -1,6 +1,4 @@
-import ./samples { airing, six_am, window }
-
-fn prime() -> Order { samples.order("prime", window(8, 8, "20:00", "23:00")) }
+import ./samples { airing, prime, six_am, window }
 
 fn offer(audience: Audience, billed: Cents = 1000_00) -> Airing {
   Airing { ..airing(9, "12:00"), replaces: "prime", audience, billed }

@@ -40,6 +40,8 @@ pub fn order(id: Str, hours: Window) -> Order {
   }
 }
 
+pub fn prime() -> Order { order("prime", window(8, 8, "20:00", "23:00")) }
+
 pub fn airing(day: Int, text: Str) -> Airing {
   Airing { id: "{day} {text}", at: at(day, text), seconds: 30, trailer: "final", billed: 1000_00 }
 }

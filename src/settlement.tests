@@ -1,9 +1,7 @@
 import ./campaign { Airing, Audience, Cents, Order }
-import ./samples { airing, window }
+import ./samples { airing, prime, window }
 import ./screening { Fault }
 import ./statement { Delivery, Line, Verdict }
-
-fn prime() -> Order { samples.order("prime", window(8, 8, "20:00", "23:00")) }
 
 fn anytime() -> Order { samples.order("anytime", window(8, 11, "06:00", "06:00")) }
 
