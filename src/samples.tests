@@ -1,16 +1,20 @@
 // Short ways to write the values that tests need. Every date is in March 2027.
 
-import time { Date }
+import time { Date, DayNumber }
 import ./broadcast { ClockTime, LocalTime, Window, hour, minute }
 import ./campaign { Airing, Order, Release, Station }
 
 pub const six_am = 6 * hour
 
-pub fn march(day: Int) -> Date { Date.of(2027, 3, day) else panic("not a day in March") }
+pub fn march(date: Int) -> Date { Date.of(2027, 3, date) else panic("not a day in March") }
+
+pub fn day(date: Int) -> DayNumber { march(date).day_number() }
 
 pub fn clock(text: Str) -> ClockTime { ClockTime.read(text) else panic("not a time") }
 
-pub fn at(day: Int, text: Str) -> LocalTime { clock(text).on(march(day)) else panic("not in 2027") }
+pub fn at(date: Int, text: Str) -> LocalTime {
+  clock(text).on(march(date)) else panic("not in 2027")
+}
 
 pub fn window(first_day: Int, last_day: Int, from: Str, to: Str) -> Window {
   Window(march(first_day), march(last_day), clock(from), clock(to), six_am)
@@ -42,8 +46,12 @@ pub fn order(id: Str, hours: Window) -> Order {
 
 pub fn prime() -> Order { order("prime", window(8, 8, "20:00", "23:00")) }
 
-pub fn airing(day: Int, text: Str) -> Airing {
-  Airing { id: "{day} {text}", at: at(day, text), seconds: 30, trailer: "final", billed: 1000_00 }
+pub fn news() -> Order { order("news", window(8, 11, "18:00", "19:00")) }
+
+pub fn teaser_news() -> Order { Order { ..news(), trailers: ["teaser"] } }
+
+pub fn airing(date: Int, text: Str) -> Airing {
+  Airing { id: "{date} {text}", at: at(date, text), seconds: 30, trailer: "final", billed: 1000_00 }
 }
 
 pub fn station(orders: [Order], airings: [Airing]) -> Station {
