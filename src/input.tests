@@ -23,17 +23,40 @@ fn read(
   loaded.sorted_stations()[0]
 }
 
-fn refusal(attempt: fn() -> Station fails InputError) -> Text {
-  _ = attempt() catch e { return e.message }
-  "accepted"
+// What's read, or else why it's refused.
+data Outcome { station: Station? = none, message: Text = "accepted" }
+
+fn outcome(attempt: fn() -> Station fails InputError) -> Outcome {
+  station = attempt() catch e { return Outcome { message: e.message } }
+  Outcome { station }
 }
 
 fn order_refusal(before: Str, after: Str) -> Text {
-  refusal(() => read(orders_csv: orders.replace(before, after)))
+  outcome(() => read(orders_csv: orders.replace(before, after))).message
 }
 
 fn log_refusal(before: Str, after: Str) -> Text {
-  refusal(() => read(log_csv: log.replace(before, after)))
+  outcome(() => read(log_csv: log.replace(before, after))).message
+}
+
+// A column to add to a file, as it's written there. It goes last if its place is past the end.
+data Column { heading: Text, cell: Text, place: Int = Int.max_value() }
+
+fn with_columns(text: Str, columns: [Column]) -> Text {
+  var rows = List<Text>()
+  for index, line in text.lines() {
+    var cells: List<Text> = line.split(',').map(cell => "{cell}")
+    for column in columns {
+      cells.insert(
+        min(column.place, cells.size),
+        if index == 0 { column.heading } else { column.cell },
+      )
+    }
+
+    rows.push(cells.join(","))
+  }
+
+  rows.join("\n")
 }
 
 test "rows become a station's orders, and its airings in time order" {
@@ -79,7 +102,7 @@ test "a spreadsheet's habits make no difference" {
 test "only a column that we read may not be repeated" {
   [header, row] = log.lines() else panic("the log has one row")
   expect read(log_csv: "{header},Comment,Comment\n{row},a,b") == read()
-  expect refusal(() => read(log_csv: "{header},{each("billed", " Billed")}\n{row},1"))
+  expect outcome(() => read(log_csv: "{header},{each("billed", " Billed")}\n{row},1")).message
     == "line 1: two columns have the same name"
 }
 
@@ -95,25 +118,13 @@ table Heading | cell: Str {
 type Place = Int where 0 <= it <= 11
 data OtherColumn { place: Place, heading: Heading, cell: Text }
 
-fn with_columns(text: Str, others: [OtherColumn]) -> Text {
-  var rows = List<Text>()
-  for index, line in text.lines() {
-    var cells: List<Text> = line.split(',').map(cell => "{cell}")
-    for other in others {
-      quoted = "\"{other.cell.replace("\"", "\"\"")}\""
-      cells.insert(
-        min(other.place, cells.size),
-        if index == 0 { other.heading.cell } else { quoted },
-      )
-    }
+test "other columns make no difference to any file" (drawn: List<OtherColumn>) {
+  others = drawn.map(other => Column {
+    heading: other.heading.cell,
+    cell: "\"{other.cell.replace("\"", "\"\"")}\"",
+    place: other.place,
+  })
 
-    rows.push(cells.join(","))
-  }
-
-  rows.join("\n")
-}
-
-test "other columns make no difference to any file" (others: List<OtherColumn>) {
   expect read() == read(
     with_columns(stations, others),
     with_columns(trailers, others),
@@ -125,17 +136,17 @@ test "other columns make no difference to any file" (others: List<OtherColumn>) 
 test "a mistake has its own line's number, after blank lines and a heading of two lines" {
   [header, row] = log.lines() else panic("the log has one row")
   saved = "\u{feff}\r\n\"a\r\nnote\",{header}\r\n,{row}\r\n,{row}\r\n"
-  expect refusal(() => read(log_csv: saved)) == "line 5: KAAA already has an airing a1"
+  expect outcome(() => read(log_csv: saved)).message == "line 5: KAAA already has an airing a1"
 }
 
 test "nothing may be listed twice" {
-  expect refusal(() => read(stations_csv: stations + stations.lines()[1]))
+  expect outcome(() => read(stations_csv: stations + stations.lines()[1])).message
     == "line 3: station KAAA is listed twice"
-  expect refusal(() => read(trailers_csv: trailers + trailers.lines()[1]))
+  expect outcome(() => read(trailers_csv: trailers + trailers.lines()[1])).message
     == "line 4: trailer teaser is listed twice"
-  expect refusal(() => read(orders_csv: orders + orders.lines()[1]))
+  expect outcome(() => read(orders_csv: orders + orders.lines()[1])).message
     == "line 3: KAAA already has an order late"
-  expect refusal(() => read(log_csv: log + log.lines()[1]))
+  expect outcome(() => read(log_csv: log + log.lines()[1])).message
     == "line 3: KAAA already has an airing a1"
 }
 
@@ -165,35 +176,8 @@ test "the largest figures are read exactly" {
 }
 
 test "a broadcast day has to start before midnight" {
-  expect refusal(() => read(stations_csv: stations.replace("06:00", "24:00")))
+  expect outcome(() => read(stations_csv: stations.replace("06:00", "24:00"))).message
     == "line 2: day_starts must be before 24:00"
-}
-
-fn logged_through(cell: Str) -> Station {
-  read(stations_csv: "station,day_starts,spacing_minutes,logged_through\nKAAA,06:00,15,{cell}")
-}
-
-test "a station may say how far it's logged" {
-  expect logged_through("2027-03-08").logged_through == samples.march(8).day_number()
-  expect logged_through(each("", " ")) == read()
-  expect refusal(() => logged_through(each("2027-02-30", "Monday")))
-    .starts_with("line 2: logged_through: ")
-}
-
-fn with_grace(cell: Str) -> Station {
-  read(stations_csv: "station,day_starts,spacing_minutes,grace_minutes\nKAAA,06:00,15,{cell}")
-}
-
-test "a station's grace is a whole number of minutes, up to 5" {
-  minutes = each(0..=5)
-  expect with_grace(each("{minutes}", "{minutes}.0")).grace == minutes * 60
-}
-
-test "a blank or missing grace is 0" { expect with_grace(each("", " ", "0")) == read() }
-
-test "any other grace is refused" {
-  cell = each("6", "-1", "1.5", "0:02", "two", "18446744073709551618")
-  expect refusal(() => with_grace(cell)).starts_with("line 2: grace_minutes: ")
 }
 
 table Optional | first: Str | second: Str | is_in_log: Bool | cell: Str {
@@ -204,17 +188,37 @@ table Optional | first: Str | second: Str | is_in_log: Bool | cell: Str {
 
 fn Optional.heading(self, joint: Str = "_") -> Text { "{@first}{joint}{@second}" }
 
-// Adds a column to a file with one row.
-fn with_column(text: Str, heading: Str, cell: Str) -> Text {
-  [header, row] = text.lines() else panic("the file has one row")
-  "{header},{heading}\n{row},{cell}"
+// Reads the column from the file where it belongs, under each of these headings.
+fn Optional.read_as(self, headings: [Text], cell: Str) -> Outcome {
+  columns = headings.map(heading => Column { heading, cell })
+  outcome(() => if @is_in_log {
+    read(log_csv: with_columns(log, columns))
+  } else {
+    read(stations_csv: with_columns(stations, columns))
+  })
 }
 
-// Reads the column from the file where it belongs, under each of these headings.
-fn Optional.read_as(self, headings: [Text], cell: Str) -> (Station?, Text) {
-  var text: Text = if @is_in_log { log } else { stations }
-  for heading in headings { text = with_column(text, heading, cell) }
-  outcome(() => if @is_in_log { read(log_csv: text) } else { read(stations_csv: text) })
+fn Optional.read(self, cell: Str) -> Outcome { @read_as([@heading()], cell) }
+
+test "a station may say how far it's logged" {
+  expect Optional.logged.read("2027-03-08").station?.logged_through == samples.march(8).day_number()
+  expect Optional.logged.read(each("", " ")).station == read()
+  expect Optional.logged.read(each("2027-02-30", "Monday")).message
+    .starts_with("line 2: logged_through: ")
+}
+
+test "a station's grace is a whole number of minutes, up to 5" {
+  minutes = each(0..=5)
+  expect Optional.grace.read(each("{minutes}", "{minutes}.0")).station?.grace == minutes * 60
+}
+
+test "a blank or missing grace is 0" {
+  expect Optional.grace.read(each("", " ", "0")).station == read()
+}
+
+test "any other grace is refused" {
+  cell = each("6", "-1", "1.5", "0:02", "two", "18446744073709551618")
+  expect Optional.grace.read(cell).message.starts_with("line 2: grace_minutes: ")
 }
 
 test "each spelling of an optional heading gives exactly the usual one's answer" (
@@ -226,14 +230,13 @@ test "each spelling of an optional heading gives exactly the usual one's answer"
     spelled.add(if capitals[index] { "{letter}".upper_ascii() } else { "{letter}" })
   }
 
-  usual = column.heading()
-  expect column.read_as([usual], column.cell) != outcome(() => read())
+  expect column.read(column.cell) != outcome(() => read())
   for cell in [column.cell, "", "bad"] {
-    expect column.read_as([spelled], cell) == column.read_as([usual], cell)
+    expect column.read_as([spelled], cell) == column.read(cell)
   }
 
   expect column.read_as([column.heading("-"), spelled], column.cell)
-    == (none, "line 1: two columns have the same name")
+    == Outcome { message: "line 1: two columns have the same name" }
 }
 
 test "any other spelling of an optional heading is ignored" {
@@ -244,8 +247,8 @@ test "any other spelling of an optional heading is ignored" {
 
 test "an optional heading is ignored in the files where it doesn't belong" {
   column = each(Optional.all)
-  twice = with_column(orders, column.heading(" "), "bad")
-  expect read(orders_csv: with_column(twice, column.heading(), "bad")) == read()
+  twice = [" ", "_"].map(joint => Column { heading: column.heading(joint), cell: "bad" })
+  expect read(orders_csv: with_columns(orders, twice)) == read()
 
   misplaced = Optional.all.first_where(other => other.is_in_log != column.is_in_log)
     else panic("both files have an optional column")
@@ -307,12 +310,6 @@ fn FilledRow.line(self, id: Int, replaces: Str, audience: Str) -> Text {
   "{start},{mark}{replaces}{mark},{mark}{audience}{mark}\n"
 }
 
-// What's read, or else why it's refused.
-fn outcome(attempt: fn() -> Station fails InputError) -> (Station?, Text) {
-  station = attempt() catch e { return (none, e.message) }
-  (station, "accepted")
-}
-
 // Each of two stations has an order whose id may look like a placeholder.
 fn read_with_ids(own: Filler, other: Filler, log_csv: Str) -> Station {
   [header, row] = orders.lines() else panic("there's one order")
@@ -359,5 +356,5 @@ test "a placeholder is blank only in a log's replaces and audience" {
 
 test "a file needs all its columns, even if it has no rows" {
   expect log_refusal("replaces", "makegood") == "there's no column named replaces"
-  expect refusal(() => read(log_csv: "")) == "there's no column named station"
+  expect outcome(() => read(log_csv: "")).message == "there's no column named station"
 }
