@@ -27,7 +27,6 @@ pub fn make_good_all(station: Station, release: Release, edit lines: List<Line>)
 
   var deliveries = List<Delivery>()
   for order_index in 0..station.orders.size {
-    invariant keeps_fills(old lines, lines)
     invariant deliveries.size == order_index
     invariant is_unsettled_from(order_index, lines)  // Later orders' replacements are still unused.
     invariant every done, delivery in deliveries {

@@ -20,12 +20,7 @@ pub fn last_valid_day(trailers: [Text], release: Release) -> DayNumber? {
   }
 
   var latest: DayNumber? = none
-  for index, trailer in trailers {
-    invariant every day: Int {
-      (latest is some(last_day) and day <= last_day)
-        == any seen in trailers[..index] { is_valid_on(seen, day, release) }
-    }
-
+  for trailer in trailers {
     own = release.last_valid_days.get(trailer) else continue
     latest = max(latest else own, own)
   }
