@@ -44,7 +44,7 @@ None.
 ### Replacements
 - A replacement serves only the order that it names, and only by its audience, even if it fits a window.
 - A replacement's reason is the first that applies of: an unknown or expired trailer, spacing, an unknown
-  order, too late or too early, its length, a trailer that wasn't ordered, and a blank or zero audience.
+  order, too late or too early, its length, a trailer that wasn't ordered, and no audience.
 - Replacements are used from the highest billed down, then by the larger audience. What one earns but
   wasn't billed for goes to the others that count for the same order. Shares round down to a cent.
   So one with a single viewer is paid in full if a free one makes up the rest.
@@ -68,8 +68,3 @@ None.
 - Spaces and tabs around a cell are dropped before it's compared with a placeholder or an order's id. The
   only no-break space is U+00A0. A row that holds nothing but placeholders is skipped, like a blank one.
 - The order of rows and of log files makes no difference.
-- An order has to begin before the opening, and its hours can't cross the start of a broadcast day.
-- A time after the year 9999, such as 24:00 on 9999-12-31, stops the run.
-- A spot costs at most 42,949,672.95 and has at most 4,294,967,295 viewers, and an order has at most a
-  million spots. Nothing is negative. Airings have no limit, but it would take over two billion at the
-  highest price to overflow the bill.
