@@ -104,6 +104,10 @@ pub fn request(
   day_starts: DayStart,
   release: Release,
 ) -> Request {
+  // So what `find_slot` claims is true of an airing that follows the request.
+  claim result.seconds == order.seconds
+    and result.slot == find_slot(order, as_of, day_starts, release)
+
   Request {
     order_id: order.id,
     missed,
