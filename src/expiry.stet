@@ -32,6 +32,9 @@ pub fn last_valid_day(trailers: [Text], release: Release) -> DayNumber? {
 pub fn usable_days(order: Order, release: Release) -> Size {
   claim result
     == valid_days(order.trailers, order.window.first_day, order.window.last_day + 1, release)
+  claim if last_valid_day(order.trailers, release) is some(last_day) {
+    result == max(min(last_day, order.window.last_day) + 1 - order.window.first_day, 0)
+  }
 
   window = order.window
   last_day: Int = last_valid_day(order.trailers, release) else window.first_day - 1

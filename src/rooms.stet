@@ -25,16 +25,6 @@ pub fn room(order: Order, station: Station, logged: DayNumber, release: Release)
 
   (window, day_starts, grace) = (order.window, station.day_starts, station.grace)
   last_valid_day = expiry.last_valid_day(order.trailers, release) else return 0
-  spec days_left = max(min(last_valid_day, window.last_day) - max(logged, window.first_day - 1), 0)
-  prove expiry.days_left(order, logged, release) == days_left by {
-    expiry.count_valid_days(
-      order.trailers,
-      window.first_day,
-      window.last_day + 1,
-      max(last_valid_day + 1 - window.first_day, 0),
-      release,
-    )
-  }
 
   // The time that's left runs from the log's end to the expiry, at most. The grace may cross into
   // another day, so either of those can cut a day's hours short.
@@ -66,7 +56,7 @@ pub fn room(order: Order, station: Station, logged: DayNumber, release: Release)
   prove if grace == 0 {
     on_last == on_others
       and on_first == Int(first_day > logged) * on_others
-      and days_left == last_day - first_day + Int(first_day > logged)
+      and expiry.days_left(order, logged, release) == last_day - first_day + Int(first_day > logged)
   }
 
   on_first + (last_day - first_day - 1) * on_others + on_last
