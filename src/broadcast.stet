@@ -99,15 +99,16 @@ pub data Span { start: Int, end: Int }
 
 pub fn Span.seconds(self) -> Int { @end - @start }
 
-// The window's hours on a broadcast day, widened at both ends by the grace.
-pub fn Window.hours_on(self, day: Int, day_starts: DayStart, grace: Grace = 0) -> Span {
+// The window's hours on a broadcast day, widened at both ends by the grace. Pairing calls this for
+// each airing and order, and the day's range keeps overflow checks out of it.
+pub fn Window.hours_on(self, day: DayNumber, day_starts: DayStart, grace: Grace = 0) -> Span {
   starts = day * whole_day + day_starts
   Span { start: starts + @from - grace, end: starts + @to + grace }
 }
 
 // The latest broadcast day whose hours have opened by this time, even if it isn't the window's.
 pub fn Window.latest_day_opened(self, at: Int, day_starts: DayStart, grace: Grace) -> Int {
-  (at - @hours_on(0, day_starts, grace).start).floor_div(whole_day)
+  (at - (day_starts + @from - grace)).floor_div(whole_day)
 }
 
 pub fn Window.has(self, at: LocalTime, day_starts: DayStart, grace: Grace = 0) -> Bool {

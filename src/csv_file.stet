@@ -92,9 +92,10 @@ pub fn find_cells(text: Str, columns: [Str], test: fn(RawRow, Str) -> Bool) -> L
   if not (reader.next() catch e { fail malformed(e) }) { return found }
 
   names = reader.row.map(heading => column_name(heading))
+  positions = columns.filter_map(name => names.find(name))  // `each_row` refuses a missing one.
   while (reader.next() catch e { fail malformed(e) }) {
-    for column, name in names.first_items(reader.row.size) {
-      if columns.has(name) and test(RawRow { names, cells: reader.row }, name) {
+    for column in positions {
+      if column < reader.row.size and test(RawRow { names, cells: reader.row }, names[column]) {
         found.push(Cell { row_number: reader.row_number, column })
       }
     }

@@ -63,7 +63,7 @@ pub fn room(order: Order, station: Station, logged: DayNumber, release: Release)
 }
 
 // How many spots can start in the part of one day's hours that's in the time left.
-fn room_on(day: Int, window: Window, left: Span, station: Station) -> Size {
+fn room_on(day: DayNumber, window: Window, left: Span, station: Station) -> Size {
   hours = window.hours_on(day, station.day_starts, station.grace)
   spots_in(max(min(hours.end, left.end) - max(hours.start, left.start), 0), station)
 }
